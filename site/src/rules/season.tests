@@ -1,0 +1,83 @@
+import ./playing { muddle_through, play }
+import ./week { Refusal }
+
+test "Winter's followers begin in town, and Spring's in the queue" {
+  season = Season(:gentle)
+  expect season.all_in(:town) == [:frost, :snow, :evenings]
+  expect season.all_in(:queue) == [:sunshine, :mud, :seedlings, :blossom, :bees]
+  expect season.all_in(:gone).is_empty()
+  expect Year.all.map(year => year.cast().size) == [8, 10, 12, 12]
+}
+
+test "stamps move nobody until the gate opens" {
+  var season = Season(:gentle)
+  season.stamp(:mud, :admit)
+  season.stamp(:frost, :expel)
+  expect season.place(:mud) == :queue and season.place(:frost) == :town
+  season.open_gate()
+  expect season.place(:mud) == :town and season.place(:frost) == :gone
+}
+
+test "a full gate refuses a crossing either way, until a stamp is changed" {
+  var season = Season(:gentle)
+  season.stamp(:mud, :admit)
+  season.stamp(:frost, :expel)
+  expect season.stamp(:sunshine, :admit) fails Refusal.gate_full
+  expect season.stamp(:snow, :expel) fails Refusal.gate_full
+  season.stamp(:mud, :admit)
+  season.stamp(:mud, :delay)
+  season.stamp(:sunshine, :admit)
+  season.blot(:frost)
+  season.stamp(:snow, :expel)
+  expect season.current.crossers() == [:snow, :sunshine]
+}
+
+test "turning someone away from the queue needs no room at the gate" {
+  var season = play(:frozen, [[], []])
+  expect season.stamp(:sunshine, :admit) fails Refusal.gate_full
+  season.stamp(:sunshine, :expel)
+  season.open_gate()
+  expect season.place(:sunshine) == :gone
+}
+
+test "a visa is good from its first week to its last, and then its holder gives up" {
+  var season = play(:gentle, [[]])
+  expect season.stamp(:bees, :admit) fails Refusal.no_visa
+  expect play(:gentle, [[], [], [:bees]]).place(:bees) == :town
+  expect play(:gentle, [[], [], [], [:mud], []]).place(:mud) == :town
+  expect play(:gentle, [[], [], []]).place(:mud) == :queue
+  expect play(:gentle, [[], [], [], []]).place(:mud) == :gone
+}
+
+test "stamps that make no sense are refused" {
+  var season = play(:gentle, [[:frost]])
+  expect season.stamp(:frost, :admit) fails Refusal.already_gone
+  expect season.stamp(:snow, :admit) fails Refusal.already_in_town
+  season = play(:gentle, [[], [], [], [], [], []])
+  expect season.is_over()
+  expect season.stamp(:snow, :delay) fails Refusal.season_over
+}
+
+test "nobody is left in the queue when a season ends" (year: Year) {
+  expect play(year, List.filled(year.week_count(), [])).all_in(:queue).is_empty()
+}
+
+test "going back finds a week as it was left" {
+  var season = play(:gentle, [[:sunshine], [:mud], [:frost]])
+  season.go_back(2)
+  expect season.current.number == 2 and season.current.crossers() == [:mud]
+  expect season.all_in(:town) == [:frost, :snow, :evenings, :sunshine]
+}
+
+test "a saved season reads back" (year: Year, weeks: List<List<(Traveler, Stamp)>>) {
+  season = muddle_through(year, weeks)
+  expect json.try_decode<Season>(json.encode(season)) == season
+}
+
+test "a save that was edited to overfill the gate is refused" {
+  saved = json.encode(play(:gentle, [[:sunshine, :mud]]))
+  two = saved.replace(`"current":[]`, `"current":[["frost","expel"],["snow","expel"]]`)
+  three = two.replace(`["snow","expel"]`, `["snow","expel"],["mud","expel"]`)
+  expect json.try_decode<Season>(two) is not none
+  expect json.try_decode<Season>(three) is none
+}

@@ -1,0 +1,133 @@
+// One week at the gate: where everyone stood as it began, and the stamps that move them. Everyone
+// crosses at once, so someone who leaves doesn't meet someone who comes in that same week.
+import ./travelers { Place, Roll, Stamp, Traveler }
+import ./years { Year }
+
+pub type Refusal = season_over | already_gone | already_in_town | no_visa | gate_full
+
+pub type Week {
+  pub readonly year: Year,
+  pub readonly number: Int,
+  pub readonly before: Roll,
+  pub readonly stamps: Map<Traveler, Stamp>,
+}
+  // No more go into town or out of it than the gate allows.
+  claim crossing_count(@before, @stamps) <= @year.gate_limit(@number)
+  // Nobody is admitted unless their visa is good this week.
+  claim every who, stamp in @stamps {
+    if stamp == :admit { @has_visa(who) }
+  }
+
+pub fn Week.new(year: Year, number: Int, before: Roll) -> Week {
+  Week { year, number, before, stamps: Map() }
+}
+
+// Someone who is turned away from the queue never goes through the gate.
+fn needs_gate(from: Place, stamp: Stamp?) -> Bool {
+  (from == :queue and stamp == :admit) or (from == :town and stamp == :expel)
+}
+
+fn crossing_count(before: Roll, stamps: Map<Traveler, Stamp>) -> Size {
+  Traveler.all.count(who => needs_gate(before.place(who), stamps.get(who)))
+}
+
+// Having no stamp is the same as being delayed.
+table destination(from: Place, stamp: Stamp, is_last_chance: Bool) -> Place {
+  :gone  | _      | _     => :gone
+  _      | :expel | _     => :gone
+  :town  | _      | _     => :town
+  :queue | :admit | _     => :town
+  :queue | :delay | true  => :gone
+  :queue | :delay | false => :queue
+}
+
+// Where a traveler spends this week, once the gate has opened.
+pub fn Week.place(self, who: Traveler) -> Place {
+  destination(@before.place(who), @stamps.get(who) else :delay, @is_last_chance(who))
+}
+
+pub fn Week.after(self) -> Roll { Roll { places: Traveler.all.map(who => @place(who)) } }
+
+pub fn Week.has_visa(self, who: Traveler) -> Bool {
+  @year.visa(who) is some(visa) and visa.first <= @number <= visa.last
+}
+
+pub fn Week.is_last_chance(self, who: Traveler) -> Bool {
+  @year.visa(who) is some(visa) and visa.last <= @number
+}
+
+pub fn Week.limit(self) -> Size { @year.gate_limit(@number) }
+
+pub fn Week.crosses(self, who: Traveler) -> Bool {
+  claim result == (@before.is_in_town(who) != (@place(who) == :town))
+
+  needs_gate(@before.place(who), @stamps.get(who))
+}
+
+pub fn Week.crossers(self) -> List<Traveler> { Traveler.all.filter(who => @crosses(who)) }
+
+// Why a stamp can't be given, or none if it can. It would replace the traveler's earlier stamp.
+pub fn Week.refusal(self, who: Traveler, stamp: Stamp) -> Refusal? {
+  if @number > @year.week_count() { return :season_over }
+  others_crossing = crossing_count(@before, @stamps) - Int(@crosses(who))
+  match (@before.place(who), stamp) {
+    (:gone, _) => :already_gone
+    (:town, :admit) => :already_in_town
+    (:queue, :admit) if not @has_visa(who) => :no_visa
+    (:queue, :admit) | (:town, :expel) if others_crossing >= @limit() => :gate_full
+    else => none
+  }
+}
+
+pub fn Week.stamp(edit self, who: Traveler, stamp: Stamp) {
+  claim fails == (old @refusal(who, stamp) is not none)
+  claim if fails { identical(self, old self) } else { @stamps.get(who) == stamp }
+  claim every other: Traveler { other == who or @place(other) == old @place(other) }
+
+  // A stamp that's accepted does what it says.
+  claim if succeeds and stamp == :admit { @place(who) == :town }
+  claim if succeeds and stamp == :expel { @place(who) == :gone }
+
+  if @refusal(who, stamp) is some(refusal) { fail refusal }
+  @stamps[who] = stamp
+  proof one_stamp_changes(@before, old @stamps, @stamps, who)
+}
+
+pub fn Week.blot(edit self, who: Traveler) {
+  claim not @stamps.has(who)
+  claim every other: Traveler { other == who or @place(other) == old @place(other) }
+
+  _ = @stamps.swap_remove(who)
+  proof one_stamp_changes(@before, old @stamps, @stamps, who)
+}
+
+// However the stamps fell, compare the town before the gate opened with the town after it: no more
+// have come or gone than the gate allows.
+pub proof fn gate_holds(week: Week) {
+  claim Traveler.all.count(who => week.before.is_in_town(who) != (week.place(who) == :town))
+    <= week.year.gate_limit(week.number)
+
+  count_same(
+    Traveler.all,
+    who => week.before.is_in_town(who) != (week.place(who) == :town),
+    who => needs_gate(week.before.place(who), week.stamps.get(who)),
+  )
+}
+
+proof fn one_stamp_changes(
+  roll: Roll,
+  a: Map<Traveler, Stamp>,
+  b: Map<Traveler, Stamp>,
+  who: Traveler,
+) {
+  require every other: Traveler { other == who or a.get(other) == b.get(other) }
+  claim crossing_count(roll, a) - Int(needs_gate(roll.place(who), a.get(who)))
+    == crossing_count(roll, b) - Int(needs_gate(roll.place(who), b.get(who)))
+
+  count_differs_at(
+    Traveler.all,
+    Int(who),
+    other => needs_gate(roll.place(other), a.get(other)),
+    other => needs_gate(roll.place(other), b.get(other)),
+  )
+}

@@ -1,0 +1,84 @@
+// The four years that can be played. They differ in who comes, when their papers are good, and how
+// many the gate lets through.
+import json { Json }
+import ./travelers { Place, Roll, Traveler }
+
+pub table Year | title: Str {
+  gentle       | "The Gentle Year"
+  early        | "The Year of Early Shoots"
+  wet          | "The Wet Year"
+  frozen       | "The Year the Gate Froze"
+}
+
+Year is Json
+
+// The weeks in which one of Spring's followers may be admitted.
+pub data Visa { first: Int, last: Int }
+
+pub table gate_limits(year: Year) -> List<Size> {
+  :gentle => [2, 2, 2, 2, 2, 2]
+  :early  => [2, 2, 2, 2, 2, 2, 2]
+  :wet    => [1, 2, 2, 2, 3, 3, 3, 1]
+  :frozen => [2, 3, 0, 2, 3, 3, 2, 2]
+}
+
+table visa_weeks(year: Year, who: Traveler) -> (Int, Int)? {
+  :gentle | :sunshine  => (1, 4)
+  :gentle | :mud       => (1, 4)
+  :gentle | :seedlings => (2, 5)
+  :gentle | :blossom   => (1, 4)
+  :gentle | :bees      => (3, 6)
+  :early  | :sunshine  => (1, 3)
+  :early  | :mud       => (2, 4)
+  :early  | :seedlings => (1, 1)
+  :early  | :lambs     => (2, 4)
+  :early  | :blossom   => (3, 5)
+  :early  | :bees      => (4, 6)
+  :wet    | :sunshine  => (1, 3)
+  :wet    | :mud       => (1, 4)
+  :wet    | :seedlings => (4, 6)
+  :wet    | :rain      => (1, 3)
+  :wet    | :lambs     => (3, 6)
+  :wet    | :blossom   => (3, 7)
+  :wet    | :bees      => (5, 8)
+  :frozen | :sunshine  => (2, 5)
+  :frozen | :mud       => (2, 5)
+  :frozen | :seedlings => (1, 4)
+  :frozen | :rain      => (4, 7)
+  :frozen | :lambs     => (1, 3)
+  :frozen | :blossom   => (5, 6)
+  :frozen | :bees      => (5, 7)
+  _       | _          => none
+}
+
+table is_wintering(year: Year, who: Traveler) -> Bool {
+  _                         | :frost or :snow or :evenings => true
+  :early or :wet or :frozen | :wolf                        => true
+  :wet or :frozen           | :wind                        => true
+  _                         | _                            => false
+}
+
+pub fn Year.week_count(self) -> Size { gate_limits(self).size }
+
+// Weeks count from 1. The gate is shut outside the season.
+pub fn Year.gate_limit(self, week: Int) -> Size {
+  if 1 <= week <= @week_count() { gate_limits(self)[week - 1] } else { 0 }
+}
+
+pub fn Year.visa(self, who: Traveler) -> Visa? {
+  (first, last) = try visa_weeks(self, who)
+  Visa { first, last }
+}
+
+// A traveler who has no part in this year is gone from the start.
+pub fn Year.first_place(self, who: Traveler) -> Place {
+  if is_wintering(self, who) { :town } else if @visa(who) is none { :gone } else { :queue }
+}
+
+pub fn Year.first_roll(self) -> Roll { Roll { places: Traveler.all.map(who => @first_place(who)) } }
+
+pub fn Year.has(self, who: Traveler) -> Bool { @first_place(who) != :gone }
+
+pub fn Year.cast(self) -> List<Traveler> { Traveler.all.filter(who => @has(who)) }
+
+pub fn Year.next(self) -> Year? { Year.all.get(Int(self) + 1) }
