@@ -30,3 +30,11 @@ pub fn muddle_through(year: Year, weeks: List<List<(Traveler, Stamp)>>) -> Seaso
 
   season
 }
+
+// One way to bring in every harvest. These were found by a separate search, outside this program.
+pub table perfect_plan(year: Year) -> List<List<Traveler>> {
+  :gentle => [[:sunshine], [:mud], [:frost, :snow], [:blossom, :seedlings], [:evenings, :bees], []]
+  :early  => [[:seedlings], [:wolf, :sunshine], [:lambs, :mud], [:frost, :snow], [:lambs, :blossom], [:evenings, :bees], []]
+  :wet    => [[:sunshine], [:snow, :mud], [:frost, :rain], [:seedlings], [:wolf, :lambs], [:mud, :wind, :blossom], [:evenings, :lambs, :bees], []]
+  :frozen => [[:seedlings], [:wolf, :lambs, :sunshine], [], [:lambs, :mud], [:frost, :snow, :rain], [:mud, :wind, :blossom], [:evenings, :bees], []]
+}
