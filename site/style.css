@@ -12,7 +12,8 @@
   --paper: #fbf3df;
   --old-paper: #efe1c0;
   --rule: #d6c39b;
-  --wood: #4a3028;
+  --wood: #553a2e;
+  --dark-wood: #35231d;
   --red: #b23a2a;
   --green: #356f38;
   --blue: #36599a;
@@ -20,6 +21,8 @@
   --gold: #f2c55c;
   --winter: #cfe0f0;
   --spring: #e2edc2;
+  --margin: 1.1rem;
+  --lifted: 0 3px 10px #0006;
 }
 
 .inked {
@@ -38,3 +41,36 @@
 }
 
 .face.wintry { background: var(--winter) }
+
+.admit { --stamp: var(--green) }
+.expel { --stamp: var(--red) }
+.delay { --stamp: var(--blue) }
+
+body { background: repeating-linear-gradient(#0000 0 118px, #0002 118px 120px), var(--wood) }
+h1, h2, h3, h4, p { margin: 0 }
+.customs { max-width: 1600px; margin-inline: auto; background: none; color: var(--paper) }
+
+.masthead { display: flex; flex-wrap: wrap; align-items: center; gap: .3rem 1rem; padding: .35rem var(--margin); background: var(--dark-wood) }
+.masthead h1 { color: var(--gold); font-size: 1.45rem; letter-spacing: 0 }
+
+/* These are the buttons that sit straight on the wood. */
+:is(.masthead, .levers, .stamps) button:not(.plain, .brass) { border: 1px solid #8a6f55; background: none; box-shadow: none; color: var(--paper) }
+:is(.masthead, .levers, .stamps) button:not(.plain, .brass):enabled:hover { background: #fff2 }
+
+button.brass { min-width: 9.5rem; border: 1px solid #8a6414; background: var(--gold); color: var(--ink); font-weight: bold }
+button.brass:hover { background: #ffdb82 }
+
+.desk { display: grid; grid-template-columns: minmax(0, 31fr) minmax(0, 29fr) minmax(0, 16fr); align-items: start; gap: 1.1rem; padding: .8rem var(--margin) 2rem }
+
+@media (max-width: 1180px) {
+  .desk { grid-template-columns: repeat(2, minmax(0, 1fr)) }
+}
+
+@media (max-width: 900px) {
+  :root { --margin: .6rem }
+  .desk { grid-template-columns: minmax(0, 1fr) }
+}
+
+@media (prefers-reduced-motion: reduce) {
+  * { animation: none !important; transition: none !important }
+}

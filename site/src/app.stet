@@ -1,13 +1,14 @@
-import ./art/figures { Figure }
-import ./rules/travelers { Traveler }
+import widgets/tooltips
+import ./desk/gate_bar { GateBar }
+import ./desk/papers { Papers }
 
 view Page() {
-  <main>
-    <h1>"Customs at Winter’s End"</h1>
-    for who in Traveler.all {
-      <svg viewBox="-45 -120 90 125" width="200" role="img" aria-label={who.title}>
-        <Figure who={who}/>
-      </svg>
-    }
-  </main>
+  <div class="light customs">
+    <header class="masthead"><h1>"Customs at Winter’s End"</h1></header>
+    <main>
+      <GateBar/>
+      <div class="desk"><Papers/></div>
+    </main>
+    <tooltips.Tooltips/>
+  </div>
 }

@@ -1,0 +1,25 @@
+// Helpers that work the desk as a person would, for the page tests.
+import test_tabs { BrowserTab, css, open_tab, wait }
+import ./rules/travelers { Traveler }
+
+pub fn sit_down() -> BrowserTab { open_tab("/") }
+
+pub fn call(tab: BrowserTab, who: Traveler) { tab.click(css(".index-tab[data-tip='{who.title}']")) }
+
+pub fn stamp(tab: BrowserTab, who: Traveler, order: Str) {
+  call(tab, who)
+  tab.click(order)
+}
+
+// Sends each week's travelers through the gate, in whichever direction they can go.
+pub fn work(tab: BrowserTab, weeks: List<List<Traveler>>) {
+  for crossers in weeks {
+    for who in crossers {
+      call(tab, who)
+      tab.click(if tab.has_text(css(".particulars"), "In town") { "Expel" } else { "Admit" })
+    }
+
+    tab.click(if crossers.is_empty() { "Let the week pass" } else { "Open the gate" })
+    wait(2s)
+  }
+}

@@ -1,0 +1,48 @@
+import test_tabs { css }
+import ../clerk { call, sit_down, stamp, work }
+
+with test_tabs
+
+test "the tabs say where everyone is" {
+  tab = sit_down()
+  work(tab, [[:frost, :mud]])
+  expect tab.texts(css(".index-tab small"))
+    == ["gone", "town", "town", "queue", "town", "queue", "queue", "queue"]
+}
+
+test "a stamp marks the papers and gets an answer, and a second one replaces it" {
+  tab = sit_down()
+  stamp(tab, :mud, "Admit")
+  expect tab.texts(css(".impression")) == ["Admitted"]
+  expect tab.texts(css(".particulars")) == ["In the queue · Visa for weeks 1 to 4"]
+  tab.click("Delay")
+  expect tab.texts(css(".impression")) == ["Delayed"]
+  expect tab.texts(css(".plea")) == ["“Right you are. I’ll stick around.”"]
+  work(tab, [[]])
+  call(tab, :mud)
+  expect tab.count(css(".impression")) == 0 and tab.has_text(css(".plea"), "crust over")
+}
+
+test "each stamp says what it would do, or why it can't be used" {
+  tab = sit_down()
+  effects = css(".stamp small")
+  call(tab, :bees)
+  expect tab.texts(effects) == ["Visa not good yet", "Sent off for good", "Waits this week"]
+  expect tab.is_disabled("Admit")
+  work(tab, [[:frost], [], []])
+  call(tab, :frost)
+  expect tab.texts(effects) == ["Already gone", "Already gone", "Already gone"]
+  stamp(tab, :snow, "Expel")
+  expect tab.texts(effects) == ["Already in town", "Leaves for good", "Stays this week"]
+  stamp(tab, :bees, "Admit")
+  call(tab, :mud)
+  expect tab.texts(effects) == ["No room at the gate", "Sent off for good", "Gives up and goes"]
+}
+
+test "calling the next traveler goes round, and skips those who have gone" {
+  tab = sit_down()
+  work(tab, [[:frost]])
+  call(tab, :bees)
+  tab.click("Next, please")
+  expect tab.texts(css(".passport h2")) == ["Snow"]
+}

@@ -1,0 +1,48 @@
+// The page's state, and everything that the clerk can do to it.
+import storage
+import ./rules/season { Season }
+import ./rules/travelers { Stamp, Traveler }
+
+// The gate stands open this long, so a double click can't spend two weeks.
+const crossing_time = 1200ms
+
+live saved = storage.slot("season", Season(:gentle))
+var called = Traveler.sunshine
+
+pub live season = @saved.value
+pub live year = @season.year()
+pub live week = @season.current
+pub live rolls = @season.rolls()
+
+// Another tab may have begun a year in which the traveler who was called has no part.
+pub live at_desk = if @year.has(@called) { @called } else { Traveler.sunshine }
+
+pub fn call(who: Traveler) { @called = who }
+
+pub fn call_next() {
+  present = @year.cast().filter(who => @season.place(who) != :gone)
+  @called = present.first_where(who => Int(who) > Int(@at_desk)) else present.first() else return
+}
+
+// The desk shows why a stamp would be refused, so a refusal needs no message here.
+pub fn stamp(choice: Stamp) {
+  who = @at_desk
+  @saved.change(it => it.stamp(who, choice)) catch _ { return }
+}
+
+pub fn blot(who: Traveler) { @saved.change(it => it.blot(who)) }
+
+pub action open_gate() {
+  skip if running
+
+  @saved.change(it => it.open_gate())
+  if @season.all_in(:queue).first_where(who => @week.has_visa(who)) is some(who) {
+    @called = who
+  } else if @season.place(@at_desk) == :gone {
+    call_next()
+  }
+
+  await sleep(crossing_time)
+}
+
+pub fn go_back(number: Int) { @saved.change(it => it.go_back(number)) }
