@@ -1,11 +1,13 @@
 import widgets/tooltips
 import ./desk/gate_bar { GateBar }
+import ./desk/lookout { Lookout }
 import ./desk/papers { Papers }
 
 view Page() {
   <div class="light customs">
     <header class="masthead"><h1>"Customs at Winter’s End"</h1></header>
     <main>
+      <Lookout/>
       <GateBar/>
       <div class="desk"><Papers/></div>
     </main>

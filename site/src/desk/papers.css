@@ -23,7 +23,7 @@
 
 .passport {
   display: grid;
-  grid-template-columns: 7.2rem 1fr;
+  grid-template-columns: 6.3rem 1fr;
   gap: .7rem 1.1rem;
   padding: .9rem 1rem;
   border-radius: 0 0 6px 6px;
@@ -40,7 +40,7 @@ h2 { font-size: 1.7rem; line-height: 1.1 }
 .particulars { margin: .15rem 0 .5rem; color: var(--faded-ink); font-size: .92rem }
 .plea { margin: 0; padding: 0; border: 0; color: inherit; font-size: 1.15rem; font-style: italic; line-height: 1.3 }
 
-.references { grid-column: 1 / -1; display: grid; grid-template-columns: 1fr 1fr; gap: .6rem; min-height: 5.2rem; margin: 0; padding: 0; list-style: none }
+.references { grid-column: 1 / -1; display: grid; grid-template-columns: 1fr 1fr; gap: .6rem; min-height: 4.3rem; margin: 0; padding: 0; list-style: none }
 .references li { margin: 0; padding: .4rem .6rem; border: 1px dashed #b9a478; background: var(--old-paper); font-size: .88rem; line-height: 1.22 }
 cite { display: block; color: var(--faded-ink); text-align: right }
 cite::before { content: "— " }

@@ -1,0 +1,95 @@
+// The view from the customs house: the town on the left, the queue on the right, and those who have
+// gone on the far hill.
+import ../art/dancers { Bonfire, Costume, Dancer }
+import ../art/figures { Figure }
+import ../art/village { Gate, Village }
+import ../game
+import ../rules/season { Season }
+import ../rules/travelers { Traveler }
+import ../words/phrases
+
+// With more than this many in town, every other one takes a step back.
+const roomy_crowd = 7
+
+data Spot { x: Int, y: Int, scale: F64 }
+
+pub view Lookout() {
+  <svg class="lookout" viewBox="0 0 1200 250" role="img" aria-label={description(game.season)}>
+    <Village roll={game.week.before}/>
+    <Gate is_open={game.open_gate.running and was_crossed(game.season)}/>
+    <g transform="translate(962 130)"><Bonfire/></g>
+    for i, costume in Costume.all key i {
+      <g transform="translate({722 + i * 86} 128) scale(.82)"><Dancer costume={costume}/></g>
+    }
+    <text class="caption chant" x="815" y="19">{chant(game.season)}</text>
+    if not game.season.all_in(:gone).is_empty() {
+      <text class="caption" x="1110" y="106">"Gone"</text>
+    }
+    for who in game.year.cast() { <Bystander who={who}/> }
+  </svg>
+}
+
+view Bystander(who: Traveler) {
+  live place = game.season.place(who)
+  live spot = spot_for(game.season, who)
+
+  <g
+    role="presentation"
+    class="bystander in-{@place.name}"
+    class.called={who == game.at_desk}
+    style.transform="translate({@spot.x}px, {@spot.y}px) scale({@spot.scale})"
+    on.click={game.call(who)}
+  >
+    <ellipse class="shadow" rx="38" ry="7"/>
+    <Figure who={who}/>
+    if @place != :gone { <text class="caption name" y="22">{who.title}</text> }
+    if game.week.stamps.get(who) is some(stamp) {
+      <g class="tag {stamp.name}"><Tag words={phrases.impression(stamp)}/></g>
+    } else if @place == :queue
+        and game.year.visa(who) is some(visa)
+        and visa.first > game.week.number {
+      <g class="tag"><Tag words="From week {visa.first}"/></g>
+    }
+  </g>
+}
+
+view Tag(words: Str) {
+  <rect x="-41" y="-16" width="82" height="19" rx="3"/>
+  <text y="-2">{words}</text>
+}
+
+fn spot_for(season: Season, who: Traveler) -> Spot {
+  place = season.place(who)
+  crowd = season.all_in(place)
+  position = crowd.count(other => Int(other) < Int(who))
+  match place {
+    :queue => Spot { x: 712 + position * min(92, 520 / max(crowd.size, 1)), y: 224, scale: 0.84 }
+    :gone => Spot { x: 1180 - position * min(30, 190 / max(crowd.size, 1)), y: 88, scale: 0.36 }
+    :town => {
+      gap = min(104, 525 / max(crowd.size, 1))
+      is_behind = crowd.size > roomy_crowd and position % 2 == 1
+      Spot {
+        x: 492 - (crowd.size - 1 - position) * gap,
+        y: if is_behind { 178 } else { 224 },
+        scale: if crowd.size > roomy_crowd { 0.7 } else { 0.84 },
+      }
+    }
+  }
+}
+
+fn was_crossed(season: Season) -> Bool {
+  season.past.last() is some(week) and not week.crossers().is_empty()
+}
+
+fn chant(season: Season) -> Text {
+  match season.all_in(:town).filter(who => who.follows_winter) {
+    [] => "Hoo! Hah! Winter’s gone!"
+    [last] => "Hoo! Hah! Out, {last.title}, out!"
+    else => "Hoo! Hah! Winter, out!"
+  }
+}
+
+fn description(season: Season) -> Text {
+  town = season.all_in(:town)
+  "Shaggy dancers stomp outside the gate. In town: {if town.is_empty() { "nobody" } else { phrases.names(town) }}."
+}
