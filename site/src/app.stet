@@ -1,5 +1,6 @@
 import widgets/tooltips
 import ./desk/gate_bar { GateBar }
+import ./desk/harvest_list { HarvestList }
 import ./desk/lookout { Lookout }
 import ./desk/papers { Papers }
 
@@ -9,7 +10,7 @@ view Page() {
     <main>
       <Lookout/>
       <GateBar/>
-      <div class="desk"><Papers/></div>
+      <div class="desk"><Papers/><HarvestList/></div>
     </main>
     <tooltips.Tooltips/>
   </div>

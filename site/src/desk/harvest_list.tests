@@ -1,0 +1,34 @@
+import test_tabs { css }
+import ../clerk { call, sit_down, work }
+
+with test_tabs
+
+test "the list counts the weeks that each pair has had" {
+  tab = sit_down()
+  expect tab.texts(css(".standing b"))
+    == ["Syrup", "Trout", "Honey", "Barley", "Apples", "Potatoes", "Weddings"]
+  expect tab.texts(css(".clash small"))[1] == "1 week’s grace left"
+  work(tab, [[:sunshine, :blossom], [:frost, :mud]])
+  expect tab.texts(css(".standing small"))
+    == ["missed", "on course", "waiting", "waiting", "spoiled", "missed", "on course"]
+  expect tab.texts(css(".need small")) == [
+    "1 of 2 weeks", "1 of 1 week", "0 of 1 week", "0 of 2 weeks", "0 of 2 weeks", "0 of 1 week",
+    "1 of 1 week",
+  ]
+  expect tab.texts(css(".clash small")) == [
+    "nobody this year",
+    "0 weeks’ grace left",
+    "always",
+    "unless Snow is in",
+    "met for 1 week",
+    "nobody this year",
+    "nobody this year",
+  ]
+}
+
+test "the meetings of the traveler at the desk are picked out" {
+  tab = sit_down()
+  call(tab, :blossom)
+  expect tab.texts(css(".need .relevant .names")) == ["Blossom & Bees", "Long Evenings & Blossom"]
+  expect tab.texts(css(".clash .relevant .names")) == ["Frost & Blossom"]
+}
