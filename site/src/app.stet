@@ -3,6 +3,7 @@ import ./desk/gate_bar { GateBar }
 import ./desk/harvest_list { HarvestList }
 import ./desk/lookout { Lookout }
 import ./desk/papers { Papers }
+import ./desk/post { Post }
 
 view Page() {
   <div class="light customs">
@@ -10,7 +11,7 @@ view Page() {
     <main>
       <Lookout/>
       <GateBar/>
-      <div class="desk"><Papers/><HarvestList/></div>
+      <div class="desk"><Papers/><HarvestList/><Post/></div>
     </main>
     <tooltips.Tooltips/>
   </div>

@@ -1,4 +1,4 @@
-.papers { min-width: 0 }
+.papers { grid-area: papers; min-width: 0 }
 
 .papers :global([role="tablist"]) { display: flex; flex-wrap: wrap; gap: 2px; margin: 0; padding: 0; border: 0; box-shadow: none; overflow: visible }
 .papers :global([role="tabpanel"]) { margin: 0; padding: 0 }

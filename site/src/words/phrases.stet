@@ -1,4 +1,5 @@
 // Small pieces of English that the desk and the almanac share.
+import ../rules/meetings { Meeting }
 import ../rules/travelers { Place, Stamp, Traveler }
 
 // Gives "a", "a and b" or "a, b and c".
@@ -16,6 +17,14 @@ pub fn weeks(numbers: [Int]) -> Text {
   if numbers.size == 1 { return "week {first}" }
   if numbers.size > 2 and last - first == numbers.size - 1 { return "weeks {first} to {last}" }
   "weeks {listed(numbers.map(number => "{number}"))}"
+}
+
+pub fn pair(meeting: Meeting) -> Text { names([meeting.first, meeting.second]) }
+
+pub fn met(meeting: Meeting, numbers: [Int]) -> Text {
+  if numbers.is_empty() { return "{pair(meeting)} never met" }
+  alone = if meeting.chaperone is some(who) { " without {who.title}" } else { "" }
+  "{pair(meeting)} met{alone} in {weeks(numbers)}"
 }
 
 pub table place(where_now: Place) -> Str {
