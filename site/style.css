@@ -60,15 +60,15 @@ h1, h2, h3, h4, p { margin: 0 }
 button.brass { min-width: 9.5rem; border: 1px solid #8a6414; background: var(--gold); color: var(--ink); font-weight: bold }
 button.brass:hover { background: #ffdb82 }
 
-.desk { display: grid; grid-template-columns: minmax(0, 31fr) minmax(0, 29fr) minmax(0, 16fr); grid-template-areas: "papers harvests post"; align-items: start; gap: 1.1rem; padding: .8rem var(--margin) 2rem }
+.desk { display: grid; grid-template-columns: minmax(0, 31fr) minmax(0, 29fr) minmax(0, 16fr); grid-template-areas: "papers harvests post" "register register post"; grid-template-rows: auto 1fr; align-items: start; gap: 1.1rem; padding: .8rem var(--margin) 2rem }
 
 @media (max-width: 1180px) {
-  .desk { grid-template-columns: repeat(2, minmax(0, 1fr)); grid-template-areas: "papers harvests" ". post" }
+  .desk { grid-template-columns: repeat(2, minmax(0, 1fr)); grid-template-areas: "papers harvests" "register post" }
 }
 
 @media (max-width: 900px) {
   :root { --margin: .6rem }
-  .desk { grid-template-columns: minmax(0, 1fr); grid-template-areas: "papers" "post" "harvests" }
+  .desk { grid-template-columns: minmax(0, 1fr); grid-template-areas: "papers" "post" "harvests" "register"; grid-template-rows: none }
 }
 
 @media (prefers-reduced-motion: reduce) {

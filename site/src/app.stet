@@ -4,6 +4,8 @@ import ./desk/harvest_list { HarvestList }
 import ./desk/lookout { Lookout }
 import ./desk/papers { Papers }
 import ./desk/post { Post }
+import ./desk/register { Register }
+import ./game
 
 view Page() {
   <div class="light customs">
@@ -11,7 +13,7 @@ view Page() {
     <main>
       <Lookout/>
       <GateBar/>
-      <div class="desk"><Papers/><HarvestList/><Post/></div>
+      <div class="desk"><Papers/><HarvestList/><Post/><Register season={game.season}/></div>
     </main>
     <tooltips.Tooltips/>
   </div>

@@ -23,3 +23,8 @@ pub fn work(tab: BrowserTab, weeks: List<List<Traveler>>) {
     wait(2s)
   }
 }
+
+// The weeks in which a chart has a cell that matches the selector.
+pub fn weeks_drawn(tab: BrowserTab, selector: Str) -> List<Int> {
+  [1, 2, 3, 4, 5, 6, 7, 8].filter(week => tab.count(css("{selector}[data-week='{week}']")) > 0)
+}

@@ -32,6 +32,10 @@ pub fn Season.all_in(self, place: Place) -> List<Traveler> {
   @year().cast().filter(who => @place(who) == place)
 }
 
+pub fn Season.weeks_in_town(self, who: Traveler) -> List<Int> {
+  @past.filter(week => week.place(who) == :town).map(week => week.number)
+}
+
 // Where everyone spent each of the past weeks.
 pub fn Season.rolls(self) -> List<Roll> {
   claim result.size == @past.size
