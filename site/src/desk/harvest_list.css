@@ -1,4 +1,4 @@
-.harvest-list { grid-area: harvests; --row-background: var(--paper); border: 0; border-radius: 6px; background: var(--paper); color: var(--ink); box-shadow: var(--lifted) }
+.harvest-list { grid-area: harvests; --row-background: var(--paper); margin: 0; padding: 0; border: 0; border-radius: 6px; background: var(--paper); color: var(--ink); box-shadow: var(--lifted) }
 .harvest-list :global(:is(td, th)) { height: auto; padding: .1rem .25rem; border-color: var(--rule); white-space: normal }
 .harvest-list :global(th) { padding: .35rem .5rem; background: var(--old-paper); color: var(--ink); font-size: .95rem; font-weight: bold }
 

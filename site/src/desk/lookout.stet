@@ -66,7 +66,7 @@ fn spot_for(season: Season, who: Traveler) -> Spot {
     :queue => Spot { x: 712 + position * min(92, 520 / max(crowd.size, 1)), y: 224, scale: 0.84 }
     :gone => Spot { x: 1180 - position * min(30, 190 / max(crowd.size, 1)), y: 88, scale: 0.36 }
     :town => {
-      gap = min(104, 525 / max(crowd.size, 1))
+      gap = min(104, 505 / max(crowd.size, 1))
       is_behind = crowd.size > roomy_crowd and position % 2 == 1
       Spot {
         x: 492 - (crowd.size - 1 - position) * gap,

@@ -54,7 +54,7 @@ cite::before { content: "— " }
   border-radius: 5px;
   background: #fbf3dfd9;
   color: var(--stamp);
-  font: bold 1.2rem/1.4 "Courier New", monospace;
+  font: bold 1.05rem/1.4 "Courier New", monospace;
   letter-spacing: .08em;
   text-transform: uppercase;
   rotate: -12deg;

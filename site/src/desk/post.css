@@ -29,6 +29,11 @@ small { display: block; margin-top: .25rem; padding-top: .25rem; border-top: 1px
 
 @keyframes deliver { from { translate: 0 -1rem; opacity: 0 } }
 
+/* Beside the other papers, the pile is as tall as they are, however many letters it holds. */
+@media (min-width: 1181px) {
+  .post { align-self: stretch; max-height: none; contain: size }
+}
+
 @media (max-width: 900px) {
   .post { max-height: 19rem }
 }
