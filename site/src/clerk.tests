@@ -28,3 +28,11 @@ pub fn work(tab: BrowserTab, weeks: List<List<Traveler>>) {
 pub fn weeks_drawn(tab: BrowserTab, selector: Str) -> List<Int> {
   [1, 2, 3, 4, 5, 6, 7, 8].filter(week => tab.count(css("{selector}[data-week='{week}']")) > 0)
 }
+
+// Works the whole of the first year, and opens its almanac.
+pub fn finish(weeks: List<List<Traveler>>) -> BrowserTab {
+  tab = sit_down()
+  work(tab, weeks)
+  tab.click("Read the almanac")
+  tab
+}

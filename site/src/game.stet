@@ -8,11 +8,13 @@ const crossing_time = 1200ms
 
 live saved = storage.slot("season", Season(:gentle))
 var called = Traveler.sunshine
+var wants_almanac = false
 
 pub live season = @saved.value
 pub live year = @season.year()
 pub live week = @season.current
 pub live rolls = @season.rolls()
+pub live is_reading = @wants_almanac and @season.is_over()
 
 // Another tab may have begun a year in which the traveler who was called has no part.
 pub live at_desk = if @year.has(@called) { @called } else { Traveler.sunshine }
@@ -35,6 +37,7 @@ pub fn blot(who: Traveler) { @saved.change(it => it.blot(who)) }
 pub action open_gate() {
   skip if running
 
+  @wants_almanac = false
   @saved.change(it => it.open_gate())
   if @season.all_in(:queue).first_where(who => @week.has_visa(who)) is some(who) {
     @called = who
@@ -44,5 +47,9 @@ pub action open_gate() {
 
   await sleep(crossing_time)
 }
+
+pub fn open_almanac() { @wants_almanac = true }
+
+pub fn close_almanac() { @wants_almanac = false }
 
 pub fn go_back(number: Int) { @saved.change(it => it.go_back(number)) }

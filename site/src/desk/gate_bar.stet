@@ -17,7 +17,9 @@ pub view GateBar() {
       <button disabled={game.season.past.is_empty()} on.click={game.go_back(game.week.number - 1)}>
         <Icon name={icons.undo_2}/>"Back a week"
       </button>
-      if not game.season.is_over() {
+      if game.season.is_over() {
+        <button class="brass" autofocus on.click={game.open_almanac()}>"Read the almanac"</button>
+      } else {
         <button class="brass" aria-disabled={game.open_gate.running} on.click={game.open_gate()}>
           if game.week.crossers().is_empty() { "Let the week pass" } else { "Open the gate" }
         </button>
