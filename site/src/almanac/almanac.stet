@@ -5,6 +5,7 @@ import ../game
 import ../rules/harvests { Harvest, at_stake, gathered }
 import ../words/chronicle { Quarter }
 import ../words/phrases
+import ./plates { Plate, WheelOfTheYear }
 
 pub view Almanac() {
   <article class="almanac">
@@ -14,7 +15,6 @@ pub view Almanac() {
       <h3>"How it came about"</h3>
       <Register season={game.season}/>
     </section>
-    <WaysOn/>
   </article>
 }
 
@@ -30,19 +30,16 @@ view TitlePage() {
       <p class="verdict">
         "{chronicle.verdict(@good.size, @total)} {chronicle.dancers_word(game.season)}"
       </p>
+      <footer><button on.click={game.close_almanac()}>"Back to the desk"</button></footer>
     </div>
+    <WheelOfTheYear/>
   </header>
-}
-
-view WaysOn() {
-  <footer>
-    <button on.click={game.close_almanac()}>"Back to the desk"</button>
-  </footer>
 }
 
 view Chapter(quarter: Quarter) {
   <section class="chapter {quarter.name}">
     <h3>{quarter.title}</h3>
+    <Plate quarter={quarter}/>
     <p class="opening">{chronicle.opening(game.season, quarter)}</p>
     <div class="months">
       for harvest in at_stake(game.year) {
