@@ -50,8 +50,8 @@ body { background: repeating-linear-gradient(#0000 0 118px, #0002 118px 120px), 
 h1, h2, h3, h4, p { margin: 0 }
 .customs { max-width: 1600px; margin-inline: auto; background: none; color: var(--paper) }
 
-.masthead { display: flex; flex-wrap: wrap; align-items: center; gap: .3rem 1rem; padding: .35rem var(--margin); background: var(--dark-wood) }
-.masthead h1 { color: var(--gold); font-size: 1.45rem; letter-spacing: 0 }
+dialog { background: var(--paper); color: var(--ink) }
+:is(dialog, .almanac) button:not([class]) { border: 1px solid var(--rule); background: var(--old-paper) }
 
 /* These are the buttons that sit straight on the wood. */
 :is(.masthead, .levers, .stamps) button:not(.plain, .brass) { border: 1px solid #8a6f55; background: none; box-shadow: none; color: var(--paper) }

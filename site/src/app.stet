@@ -1,14 +1,23 @@
+import widgets/dialog
 import widgets/tooltips
 import ./almanac/almanac { Almanac }
 import ./desk/desk { Desk }
 import ./game
+import ./masthead { Masthead }
+
+task show_the_top {
+  restart on game.is_reading
+
+  Window.scroll_to("top")
+}
 
 view Page() {
-  <div class="light customs">
-    <header class="masthead"><h1>"Customs at Winter’s End"</h1></header>
+  <div id="top" class="light customs">
+    <Masthead/>
     <main>
       if game.is_reading { <Almanac/> } else { <Desk/> }
     </main>
+    <dialog.ConfirmDialog/>
     <tooltips.Tooltips/>
   </div>
 }

@@ -1,6 +1,7 @@
 // Helpers that work the desk as a person would, for the page tests.
 import test_tabs { BrowserTab, css, open_tab, wait }
 import ./rules/travelers { Traveler }
+import ./rules/years { Year }
 
 pub fn sit_down() -> BrowserTab { open_tab("/") }
 
@@ -35,4 +36,9 @@ pub fn finish(weeks: List<List<Traveler>>) -> BrowserTab {
   work(tab, weeks)
   tab.click("Read the almanac")
   tab
+}
+
+pub fn choose(tab: BrowserTab, year: Year) {
+  tab.click(css(".masthead [aria-haspopup]"))
+  tab.click(css(".year.{year.name}"))
 }

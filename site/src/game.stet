@@ -1,16 +1,20 @@
 // The page's state, and everything that the clerk can do to it.
 import storage
+import widgets/dialog
+import ./rules/career { Career }
+import ./rules/years { Year }
 import ./rules/season { Season }
 import ./rules/travelers { Stamp, Traveler }
 
 // The gate stands open this long, so a double click can't spend two weeks.
 const crossing_time = 1200ms
 
-live saved = storage.slot("season", Season(:gentle))
+live saved = storage.slot("career", Career { season: Season(:gentle) })
 var called = Traveler.sunshine
 var wants_almanac = false
 
-pub live season = @saved.value
+pub live career = @saved.value
+pub live season = @career.season
 pub live year = @season.year()
 pub live week = @season.current
 pub live rolls = @season.rolls()
@@ -29,16 +33,16 @@ pub fn call_next() {
 // The desk shows why a stamp would be refused, so a refusal needs no message here.
 pub fn stamp(choice: Stamp) {
   who = @at_desk
-  @saved.change(it => it.stamp(who, choice)) catch _ { return }
+  @saved.change(it => it.season.stamp(who, choice)) catch _ { return }
 }
 
-pub fn blot(who: Traveler) { @saved.change(it => it.blot(who)) }
+pub fn blot(who: Traveler) { @saved.change(it => it.season.blot(who)) }
 
 pub action open_gate() {
   skip if running
 
   @wants_almanac = false
-  @saved.change(it => it.open_gate())
+  @saved.change(it => it.season.open_gate())
   if @season.all_in(:queue).first_where(who => @week.has_visa(who)) is some(who) {
     @called = who
   } else if @season.place(@at_desk) == :gone {
@@ -52,4 +56,25 @@ pub fn open_almanac() { @wants_almanac = true }
 
 pub fn close_almanac() { @wants_almanac = false }
 
-pub fn go_back(number: Int) { @saved.change(it => it.go_back(number)) }
+pub fn go_back(number: Int) { @saved.change(it => it.season.go_back(number)) }
+
+pub fn turn_to(chosen: Year) { @saved.change(it => it.turn_to(chosen)) }
+
+pub action start_over() {
+  skip if running
+
+  asked_about = @year
+  is_sure = await dialog.confirm(
+    "Tear up the stamps of {asked_about.title}?",
+    accept: "Tear them up",
+    decline: "Keep them",
+    is_destructive: true,
+  )
+  if not is_sure { return }
+
+  // Another tab may have turned to a different year while the question was up.
+  @saved.change(it => {
+    it.turn_to(asked_about)
+    it.season = Season(asked_about)
+  })
+}

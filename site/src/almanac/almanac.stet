@@ -6,6 +6,7 @@ import ../rules/harvests { Harvest, at_stake, gathered }
 import ../words/chronicle { Quarter }
 import ../words/phrases
 import ./plates { Plate, WheelOfTheYear }
+import ./stamp_log { StampLog }
 
 pub view Almanac() {
   <article class="almanac">
@@ -14,7 +15,13 @@ pub view Almanac() {
     <section class="chapter">
       <h3>"How it came about"</h3>
       <Register season={game.season}/>
+      <StampLog/>
     </section>
+    if game.year.next() is some(next) {
+      <footer>
+        <button class="brass" on.click={game.turn_to(next)}>"On to {next.title}"</button>
+      </footer>
+    }
   </article>
 }
 

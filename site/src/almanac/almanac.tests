@@ -50,3 +50,10 @@ test "a different last week makes a different almanac" {
   tab.click("Read the almanac")
   expect tab.texts(css(".failed h4")) == ["No apples"]
 }
+
+test "the stamps are listed in order, and any week can be redone" {
+  tab = finish([[:sunshine], [:mud, :frost], [], [], [], []])
+  expect tab.texts(css(".given .entry")) == ["Admitted Sunshine", "Admitted Mud", "Expelled Frost"]
+  tab.click("Redo from week 2")
+  expect tab.is_visible("Week 2 of 6") and tab.is_visible("2 of 2 crossings")
+}

@@ -1,0 +1,71 @@
+// The page's title, and the choice of year.
+import icons { Icon }
+import widgets/dialog
+import ./art/figures { Face }
+import ./game
+import ./rules/harvests { at_stake, gathered }
+import ./rules/season { Season }
+import ./rules/years { Year }
+
+pub view Masthead() {
+  var is_choosing = false
+
+  <header class="masthead">
+    <h1>"Customs at Winter’s End"</h1>
+    <button class="small" aria-haspopup="dialog" on.click={@is_choosing = true}>
+      <Icon name={icons.calendar_days}/>"Year {Int(game.year) + 1} of {Year.all.size}"
+    </button>
+    <button class="small" disabled={is_untouched(game.season)} on.click={game.start_over()}>
+      "Start over"
+    </button>
+  </header>
+  if @is_choosing { <YearChooser on.close={@is_choosing = false}/> }
+}
+
+view YearChooser(on.close) {
+  <dialog.Dialog aria-label="Choose a year" on.close={on.close()}>
+    <div class="stack">
+      <h2>"Choose a year"</h2>
+      <p>"Every harvest can be saved in each of them. A year that you leave keeps its stamps."</p>
+      for year in Year.all {
+        <button
+          class="plain year {year.name}"
+          aria-current={year == game.year}
+          on.click={
+            game.turn_to(year)
+            on.close()
+          }
+        >
+          <b>"{Int(year) + 1}. {year.title}"</b>
+          <i>{progress(game.career.season_of(year))}</i>
+          <span>{blurb(year)}</span>
+          <span class="cast">
+            for who in year.cast() { <Face who={who}/> }
+          </span>
+        </button>
+      }
+      <button on.click={on.close()}>"Close"</button>
+    </div>
+  </dialog.Dialog>
+}
+
+table blurb(year: Year) -> Str {
+  :gentle => "A short queue and generous visas. Begin here."
+  :early  => "The Seedlings won’t wait, and there’s a Wolf in town."
+  :wet    => "Everybody has come, and Rain gets on with almost none of them."
+  :frozen => "Nobody can cross in week 3, and the Lambs are far too early."
+}
+
+fn is_untouched(season: Season) -> Bool {
+  season.past.is_empty() and season.current.stamps.size == 0
+}
+
+fn progress(season: Season) -> Text {
+  year = season.year()
+  if is_untouched(season) { return "Not begun" }
+  if season.is_over() {
+    return "{gathered(year, season.rolls()).size} of {at_stake(year).size} harvests"
+  }
+
+  "In week {season.current.number}"
+}
