@@ -4,8 +4,11 @@ import ../art/figures { Face }
 import ../game
 import ../rules/travelers { Traveler }
 import ../words/phrases
+import ./counsel { Counsel }
 
 pub view GateBar() {
+  var is_asking = false
+
   <section class="gate-bar" aria-label="The gate" tabindex="-1">
     if game.season.is_over() {
       <h2>"The season is over"</h2>
@@ -14,6 +17,9 @@ pub view GateBar() {
       <Crossings/>
     }
     <div class="levers">
+      if not game.season.is_over() {
+        <button on.click={@is_asking = true}>"Ask the dancers"</button>
+      }
       <button disabled={game.season.past.is_empty()} on.click={game.go_back(game.week.number - 1)}>
         <Icon name={icons.undo_2}/>"Back a week"
       </button>
@@ -26,6 +32,7 @@ pub view GateBar() {
       }
     </div>
   </section>
+  if @is_asking { <Counsel on.close={@is_asking = false}/> }
 }
 
 view Crossings() {

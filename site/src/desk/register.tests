@@ -10,4 +10,5 @@ test "the register draws each stay, and what's left of each visa" with test_tabs
   expect weeks_drawn(tab, ".stay-mud .visa") == []
   expect weeks_drawn(tab, ".stay-seedlings .visa") == [4, 5]
   expect tab.texts(css(".now")) == ["4"]
+  expect tab.texts(css(".limits b")) == ["2", "2", "2", "2", "3", "2"]
 }

@@ -16,7 +16,7 @@ Year is Json
 pub data Visa { first: Int, last: Int }
 
 pub table gate_limits(year: Year) -> List<Size> {
-  :gentle => [2, 2, 2, 2, 2, 2]
+  :gentle => [2, 2, 2, 2, 3, 2]
   :early  => [2, 2, 2, 2, 2, 2, 2]
   :wet    => [1, 2, 2, 2, 3, 3, 3, 1]
   :frozen => [2, 3, 0, 2, 3, 3, 2, 2]

@@ -1,0 +1,78 @@
+// The dancers' advice, which comes from searching every way to play the rest of the season.
+import ./harvests { at_stake }
+import ./outlook { outlook_for }
+import ./season { Season }
+import ./travelers { Place, Traveler }
+
+pub type Advice = send_through(List<Traveler>) | go_back(week: Int)
+
+// All that the rest of a season depends on: where everyone is, and how long each pair has had.
+data Position { week: Int, places: List<Place>, tallies: List<(Int, Int)> }
+
+// Says who should cross this week for every harvest to be saved, whatever has been stamped so far.
+// If it's too late for that, it gives the latest week in which it wasn't.
+pub fn advise(season: Season) -> Advice {
+  var dead_ends = Set<Position>(), earlier = copy season
+  if way_on(unstamped(season), edit dead_ends) is some(crossers) { return :send_through(crossers) }
+  for number in reverse 2..=season.past.size {
+    earlier.go_back(number)
+    if way_on(unstamped(earlier), edit dead_ends) is not none { return :go_back(number) }
+  }
+
+  :go_back(1)
+}
+
+fn unstamped(take season: Season) -> Season {
+  for who in Traveler.all { season.blot(who) }
+  season
+}
+
+// This week's crossers in some plan that saves every harvest, or none if there's no such plan.
+fn way_on(season: Season, edit dead_ends: Set<Position>) -> List<Traveler>? {
+  (year, rolls) = (season.year(), season.rolls())
+  if at_stake(year).any(harvest => outlook_for(harvest, year, rolls).is_lost()) { return none }
+  if season.is_over() { return some([]) }
+
+  position = position_of(season)
+  if dead_ends.has(position) { return none }
+  for stamped in stampings(season) {
+    var next = copy stamped
+    next.open_gate()
+    if way_on(next, edit dead_ends) is not none { return stamped.current.crossers() }
+  }
+
+  dead_ends.add(position)
+  none
+}
+
+// Every choice of crossers that the gate accepts this week, with the smallest first.
+fn stampings(season: Season) -> List<Season> {
+  var found: List<Season> = [season]
+  for who in Traveler.all {
+    more = found.filter_map(stamped => with_crosser(stamped, who))
+    found.append(more)
+  }
+
+  found.sorted_by(stamped => stamped.current.stamps.size)
+}
+
+fn with_crosser(take season: Season, who: Traveler) -> Season? {
+  season.stamp(who, if season.place(who) == :town { :expel } else { :admit }) catch _ {
+    return none
+  }
+
+  season
+}
+
+fn position_of(season: Season) -> Position {
+  rolls = season.rolls()
+  tallies = at_stake(season.year()).map(harvest => {
+    need = harvest.need()
+    (
+      Int(min(need.meeting.weeks(rolls).size, need.at_least)),
+      Int(harvest.danger().meeting.weeks(rolls).size),
+    )
+  })
+
+  Position { week: season.current.number, places: season.current.before.places, tallies }
+}
