@@ -2,6 +2,7 @@ import widgets/dialog
 import widgets/tooltips
 import ./almanac/almanac { Almanac }
 import ./desk/desk { Desk }
+import ./desk/keys
 import ./game
 import ./masthead { Masthead }
 
@@ -12,7 +13,7 @@ task show_the_top {
 }
 
 view Page() {
-  <div id="top" class="light customs">
+  <div id="top" class="light customs" on.keydown={keys.press(event)}>
     <Masthead/>
     <main>
       if game.is_reading { <Almanac/> } else { <Desk/> }

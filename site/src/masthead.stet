@@ -1,14 +1,16 @@
-// The page's title, and the choice of year.
+// The page's title, the choice of year, and the way to the regulations.
 import icons { Icon }
 import widgets/dialog
 import ./art/figures { Face }
 import ./game
+import ./regulations { Regulations }
 import ./rules/harvests { at_stake, gathered }
 import ./rules/season { Season }
 import ./rules/years { Year }
 
 pub view Masthead() {
   var is_choosing = false
+  var shows_help = false
 
   <header class="masthead">
     <h1>"Customs at Winter’s End"</h1>
@@ -18,7 +20,9 @@ pub view Masthead() {
     <button class="small" disabled={is_untouched(game.season)} on.click={game.start_over()}>
       "Start over"
     </button>
+    <button class="small" on.click={@shows_help = true}>"How to play"</button>
   </header>
+  if @shows_help { <Regulations on.close={@shows_help = false}/> }
   if @is_choosing { <YearChooser on.close={@is_choosing = false}/> }
 }
 

@@ -16,7 +16,7 @@ pub fn advise(season: Season) -> Advice {
   if way_on(unstamped(season), edit dead_ends) is some(crossers) { return :send_through(crossers) }
   for number in reverse 2..=season.past.size {
     earlier.go_back(number)
-    if way_on(unstamped(earlier), edit dead_ends) is not none { return :go_back(number) }
+    if way_on(unstamped(copy earlier), edit dead_ends) is not none { return :go_back(number) }
   }
 
   :go_back(1)

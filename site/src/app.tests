@@ -1,0 +1,46 @@
+import test_tabs { css }
+import ./clerk { choose, sit_down, work }
+import ./rules/playing { perfect_plan }
+
+with test_tabs
+
+test "a week can be worked from the keyboard" {
+  tab = sit_down()
+  for key in ["a", "n", "d", "n", "a", "e", "g"] { tab.press(key) }
+  expect tab.is_visible("Week 2 of 6")
+  expect tab.texts(css(".index-tab small"))[3..6] == ["town", "queue", "gone"]
+}
+
+test "the keys stamp nothing while the regulations are open" {
+  tab = sit_down()
+  tab.click("How to play")
+  expect tab.is_visible("Regulations of the gate")
+  tab.press("a")
+  tab.press("escape")
+  expect tab.is_visible("0 of 2 crossings")
+}
+
+test "a damaged save begins a new game" {
+  tab = sit_down()
+  tab.store(:local, "career", `{"season":{"year":"wet","past":[[["bees","admit"]]],"current":[]}}`)
+  tab.reload()
+  expect tab.is_visible("Week 1 of 6")
+}
+
+test "the fullest desk and its almanac fit a phone" {
+  set_time_limit(120s)
+  tab = sit_down()
+  tab.resize(360, 740)
+  choose(tab, :wet)
+  work(tab, perfect_plan(:wet))
+  expect not tab.overflows_horizontally(css("html"))
+  tab.click("Read the almanac")
+  expect not tab.overflows_horizontally(css("html"))
+}
+
+test "no muddle of clicks breaks the page" {
+  set_time_limit(120s)
+  tab = sit_down()
+  tab.run_random_steps(150)
+  expect tab.count(css("h1")) == 1
+}
