@@ -46,6 +46,7 @@
 .expel { --stamp: var(--red) }
 .delay { --stamp: var(--blue) }
 
+html { background: var(--wood) }
 body { background: repeating-linear-gradient(#0000 0 118px, #0002 118px 120px), var(--wood) }
 h1, h2, h3, h4, p { margin: 0 }
 .customs { max-width: 1600px; margin-inline: auto; background: none; color: var(--paper) }
@@ -63,12 +64,12 @@ button.brass:hover { background: #ffdb82 }
 .desk { display: grid; grid-template-columns: minmax(0, 31fr) minmax(0, 29fr) minmax(0, 16fr); grid-template-areas: "papers harvests post" "register register post"; grid-template-rows: auto 1fr; align-items: start; gap: 1.1rem; padding: .8rem var(--margin) 2rem }
 
 @media (max-width: 1180px) {
-  .desk { grid-template-columns: repeat(2, minmax(0, 1fr)); grid-template-areas: "papers harvests" "register post" }
+  .desk { grid-template-columns: repeat(2, minmax(0, 1fr)); grid-template-areas: "papers harvests" "post harvests" "register register" }
 }
 
 @media (max-width: 900px) {
-  :root { --margin: .6rem }
-  .desk { grid-template-columns: minmax(0, 1fr); grid-template-areas: "papers" "post" "harvests" "register"; grid-template-rows: none }
+  :root { --margin: .6rem; scroll-padding-bottom: 10rem }
+  .desk { grid-template-columns: minmax(0, 1fr); grid-template-areas: "papers" "post" "harvests" "register"; grid-template-rows: none; padding-bottom: 10rem }
 }
 
 @media (prefers-reduced-motion: reduce) {

@@ -16,7 +16,14 @@ h2 { font-size: 1.3rem }
 .crosser { --face: 1.8rem; display: flex; align-items: center; gap: .3rem; width: auto; padding: .15rem .45rem .15rem .15rem; border-radius: 2rem; background: var(--stamp); color: #fff }
 .last-call { flex: 1 1 9rem; color: var(--gold); font-style: italic; line-height: 1.1 }
 
+/* On a narrow screen the bar grows as it fills, so it's kept from pushing the stamps around. */
 @media (max-width: 900px) {
-  .gate-bar { position: sticky; top: 0; z-index: 2; column-gap: .6rem }
+  .gate-bar { position: fixed; inset: auto 0 0; z-index: 2; gap: .25rem .6rem; padding-block: .3rem }
   h2 { font-size: 1.1rem }
+}
+
+@media (max-width: 560px) {
+  .levers { flex-wrap: nowrap; width: 100% }
+  .gate-bar .levers button { flex: auto; min-width: 0; padding-inline: .35rem; font-size: .9rem }
+  .levers :global(svg) { display: none }
 }

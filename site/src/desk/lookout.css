@@ -1,3 +1,4 @@
+.frame { overflow-x: auto; scrollbar-width: thin }
 .lookout { display: block; width: 100%; user-select: none }
 text { text-anchor: middle }
 .caption { fill: var(--ink); stroke: var(--paper); stroke-width: 4; stroke-linejoin: round; paint-order: stroke; font-size: 15px; font-weight: bold }

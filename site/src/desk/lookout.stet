@@ -11,9 +11,22 @@ import ../words/phrases
 // With more than this many in town, every other one takes a step back.
 const roomy_crowd = 7
 
+// Below this many pixels, the names would be too small to read.
+const narrowest_view = 860
+
 data Spot { x: Int, y: Int, scale: F64 }
 
 pub view Lookout() {
+  // A phone shows part of the view, and the rest is a swipe away.
+  task center_on_the_gate {
+    await next_draw()
+    Window.scroll("lookout", (narrowest_view - Window.size().0) / 2, 0)
+  }
+
+  <div id="lookout" class="frame"><div style.min-width="{narrowest_view}px"><Panorama/></div></div>
+}
+
+view Panorama() {
   <svg class="lookout" viewBox="0 0 1200 250" role="img" aria-label={description(game.season)}>
     <Village roll={game.week.before}/>
     <Gate is_open={game.open_gate.running and was_crossed(game.season)}/>

@@ -75,9 +75,9 @@ cite::before { content: "— " }
 .stamp:disabled :is(svg, b) { filter: grayscale(.9); opacity: .5 }
 
 @media (max-width: 560px) {
-  .papers :global([role="tab"]) { flex-basis: 15% }
   .passport { grid-template-columns: 5.5rem 1fr }
   .plea { font-size: 1rem }
+  .impression { font-size: .9rem }
   .stamps { grid-template-columns: repeat(3, 1fr) }
   .next { grid-column: 1 / -1 }
 }

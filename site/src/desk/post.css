@@ -1,4 +1,4 @@
-.post { grid-area: post; display: grid; align-content: start; gap: .55rem; max-height: 46rem; margin: -.3rem; padding: .3rem .3rem .7rem; overflow-y: auto; scrollbar-color: #a98d6d #0000; scrollbar-width: thin }
+.post { grid-area: post; display: grid; align-content: start; gap: .55rem; max-height: 19rem; margin: -.3rem; padding: .3rem .3rem .7rem; overflow-y: auto; scrollbar-color: #a98d6d #0000; scrollbar-width: thin }
 
 h2 { color: var(--gold); font-size: 1rem }
 .no-post { font-style: italic }
@@ -32,8 +32,4 @@ small { display: block; margin-top: .25rem; padding-top: .25rem; border-top: 1px
 /* Beside the other papers, the pile is as tall as they are, however many letters it holds. */
 @media (min-width: 1181px) {
   .post { align-self: stretch; max-height: none; contain: size }
-}
-
-@media (max-width: 900px) {
-  .post { max-height: 19rem }
 }

@@ -32,6 +32,13 @@ test "a full gate refuses a crossing either way, until a stamp is changed" {
   expect season.current.crossers() == [:snow, :sunshine]
 }
 
+test "taking a stamp back leaves the others in order" {
+  var season = Season(:gentle)
+  for who in [Traveler.mud, Traveler.bees, Traveler.frost] { season.stamp(who, :delay) }
+  season.blot(:mud)
+  expect season.current.stamps.keys() == [:bees, :frost]
+}
+
 test "turning someone away from the queue needs no room at the gate" {
   var season = play(:frozen, [[], []])
   expect season.stamp(:sunshine, :admit) fails Refusal.gate_full

@@ -97,7 +97,7 @@ pub fn Week.blot(edit self, who: Traveler) {
   claim not @stamps.has(who)
   claim every other: Traveler { other == who or @place(other) == old @place(other) }
 
-  _ = @stamps.swap_remove(who)
+  @stamps.retain((other, _) => other != who)
   proof one_stamp_changes(@before, old @stamps, @stamps, who)
 }
 
