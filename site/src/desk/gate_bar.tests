@@ -57,3 +57,14 @@ test "two tabs share one gate, and can't overfill it between them" {
   clerk.call(tab, :sunshine)
   expect tab.is_disabled("Admit") and other.is_visible("2 of 2 crossings")
 }
+
+test "the lever does nothing until everyone has walked through" {
+  tab = sit_down()
+  tab.press("g")
+  wait(600ms)
+  tab.press("g")
+  expect tab.is_visible("Week 2 of 6")
+  wait(1s)
+  tab.press("g")
+  expect tab.is_visible("Week 3 of 6")
+}

@@ -32,3 +32,15 @@ test "a quiet week says so, and going back unsends its post" {
   tab.click("Back a week")
   expect not tab.is_visible("Nobody wrote.")
 }
+
+test "a complaint says whether time ran out or the travelers went" {
+  tab = sit_down()
+  work(tab, [[:frost, :blossom], [], []])
+
+  // Mud's visa runs out in the week that the Seedlings are sent off.
+  clerk.stamp(tab, :seedlings, "Expel")
+  work(tab, [[], []])
+  reasons = tab.texts(css(".news-missed small"))
+  expect reasons[0] == "Time has run out for Blossom and Bees."
+  expect reasons[3] == "Seedlings and Mud can’t have their time together, with both gone."
+}

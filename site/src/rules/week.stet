@@ -87,8 +87,11 @@ pub fn Week.stamp(edit self, who: Traveler, stamp: Stamp) {
   // While the gate has room, it refuses nobody who has a right to cross.
   claim if old crossing_count(@before, @stamps) < @year.gate_limit(@number) {
     if (stamp == :admit and @before.place(who) == :queue and @has_visa(who))
-      or (stamp == :expel and @before.place(who) == :town) { succeeds }
+        or (stamp == :expel and @before.place(who) == :town) {
+      succeeds
+    }
   }
+
   // A stamp that's accepted does what it says.
   claim if succeeds and stamp == :admit { @place(who) == :town }
   claim if succeeds and stamp == :expel { @place(who) == :gone }
