@@ -27,6 +27,20 @@ test "a damaged save begins a new game" {
   expect tab.is_visible("Week 1 of 6")
 }
 
+test "a save from the first release still loads" {
+  gentle = `{"year":"gentle","past":[[["sunshine","admit"]],[["mud","admit"],["frost","expel"]]],`
+    + `"current":[["bees","expel"],["blossom","delay"]]}`
+  wet = `{"year":"wet","past":[[["rain","admit"]]],"current":[["snow","expel"]]}`
+  tab = sit_down()
+  tab.store(:local, "career", `{"season":` + wet + `,"shelf":[` + gentle + `]}`)
+  tab.reload()
+  expect tab.is_visible("Week 2 of 8") and tab.texts(css(".crosser")) == ["out"]
+  choose(tab, :gentle)
+  expect tab.is_visible("Week 3 of 6")
+  expect tab.texts(css(".in-town .name")) == ["Snow", "Long Evenings", "Sunshine", "Mud"]
+  expect tab.texts(css(".tag")) == ["Delayed", "Expelled"]
+}
+
 test "the fullest desk and its almanac fit a phone" {
   set_time_limit(120s)
   tab = sit_down()

@@ -77,6 +77,24 @@ pub fn Season.open_gate(edit self) {
     if old @place(who) == :town and @place(who) != :town { old @current.stamps.get(who) == :expel }
   }
 
+  // Every stamp to admit or to expel is carried out.
+  claim if not old @is_over() {
+    every who, stamp in old @current.stamps {
+      (stamp != :admit or @place(who) == :town) and (stamp != :expel or @place(who) == :gone)
+    }
+  }
+
+  // Anyone else in the queue waits until their visa's last week is over, and then gives up.
+  claim every who: Traveler {
+    if old @place(who) == :queue and (old @current.stamps.get(who) else :delay) == :delay {
+      @year().visa(who) is some(visa)
+        and @place(who) == if old @current.number < visa.last { Place.queue } else { Place.gone }
+    }
+  }
+
+  claim @year() == old @year()
+  claim if not old @is_over() { @current.stamps.size == 0 }
+
   if @is_over() { return }
   next = Week(@year(), @current.number + 1, @current.after())
   @past.push(replace(edit @current, next))
@@ -93,6 +111,11 @@ pub fn Season.go_back(edit self, number: Int) {
   if not (1 <= number <= @past.size) { return }
   @current = @past[number - 1]
   @past.truncate(number - 1)
+}
+
+// Whatever the clerk did, the almanac never has someone still standing at the gate.
+pub proof fn queue_ends_empty(season: Season, who: Traveler) {
+  claim if season.past.size == season.year().week_count() { season.place(who) != :queue }
 }
 
 // A season is saved as its stamps alone. Loading plays them again, so a save can't break the rules.

@@ -13,12 +13,30 @@ pub type Week {
 }
   // No more go into town or out of it than the gate allows.
   claim crossing_count(@before, @stamps) <= @year.gate_limit(@number)
-  // Nobody is admitted unless their visa is good this week.
+  // Nobody is admitted except from the queue, on a visa that's good this week.
   claim every who, stamp in @stamps {
-    if stamp == :admit { @has_visa(who) }
+    if stamp == :admit {
+      @before.place(who) == :queue
+        and @year.visa(who) is some(visa)
+        and visa.first <= @number <= visa.last
+    }
   }
+  // Nothing is stamped for someone who has gone, or once the season is over.
+  claim every who, _ in @stamps {
+    @before.place(who) != :gone and @number <= @year.week_count()
+  }
+  claim has_no_overstayers(@year, @number, @before)
+
+// Nobody is still queuing after their visa's last week.
+spec fn has_no_overstayers(year: Year, number: Int, roll: Roll) -> Bool {
+  every who: Traveler {
+    if roll.place(who) == :queue { year.visa(who) is some(visa) and number <= visa.last }
+  }
+}
 
 pub fn Week.new(year: Year, number: Int, before: Roll) -> Week {
+  proved require has_no_overstayers(year, number, before)
+
   Week { year, number, before, stamps: Map() }
 }
 
@@ -49,10 +67,21 @@ pub fn Week.place(self, who: Traveler) -> Place {
 pub fn Week.after(self) -> Roll { Roll { places: Traveler.all.map(who => @place(who)) } }
 
 pub fn Week.has_visa(self, who: Traveler) -> Bool {
+  // A visa is good in its first week, in its last, and in each one between.
+  claim result
+    == (@year.visa(who) is some(visa) and any week in visa.first..=visa.last { week == @number })
+
   @year.visa(who) is some(visa) and visa.first <= @number <= visa.last
 }
 
 pub fn Week.is_last_chance(self, who: Traveler) -> Bool {
+  // For someone in the queue, it's the visa's last week, and they can still be admitted in it.
+  claim if @before.place(who) == :queue {
+    result == (@year.visa(who) is some(visa) and visa.last == @number)
+  }
+
+  claim if @before.place(who) == :queue and result { @has_visa(who) }
+
   @year.visa(who) is some(visa) and visa.last <= @number
 }
 

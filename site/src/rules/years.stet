@@ -62,20 +62,42 @@ pub fn Year.week_count(self) -> Size { gate_limits(self).size }
 
 // Weeks count from 1. The gate is shut outside the season.
 pub fn Year.gate_limit(self, week: Int) -> Size {
+  claim every i, limit in gate_limits(self) {
+    if week == i + 1 { result == limit }
+  }
+
+  claim if week < 1 or week > gate_limits(self).size { result == 0 }
+
   if 1 <= week <= @week_count() { gate_limits(self)[week - 1] } else { 0 }
 }
 
 pub fn Year.visa(self, who: Traveler) -> Visa? {
+  claim (result is none) == (visa_weeks(self, who) is none)
+  claim if result is some(visa) { visa_weeks(self, who) == (visa.first, visa.last) }
+
+  // No visa outlasts the season, or is good only while the gate is shut.
+  claim if result is some(visa) {
+    1 <= visa.first <= visa.last <= @week_count()
+      and any week in visa.first..=visa.last { @gate_limit(week) > 0 }
+  }
+
   (first, last) = try visa_weeks(self, who)
   Visa { first, last }
 }
 
 // A traveler who has no part in this year is gone from the start.
 pub fn Year.first_place(self, who: Traveler) -> Place {
+  claim (result == :queue) == (@visa(who) is not none)
+  claim if who.follows_winter { result != :queue } else { result != :town }
+
   if is_wintering(self, who) { :town } else if @visa(who) is none { :gone } else { :queue }
 }
 
-pub fn Year.first_roll(self) -> Roll { Roll { places: Traveler.all.map(who => @first_place(who)) } }
+pub fn Year.first_roll(self) -> Roll {
+  claim every who: Traveler { result.place(who) == @first_place(who) }
+
+  Roll { places: Traveler.all.map(who => @first_place(who)) }
+}
 
 pub fn Year.has(self, who: Traveler) -> Bool { @first_place(who) != :gone }
 
