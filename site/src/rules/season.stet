@@ -16,6 +16,8 @@ fn follows(past: [Week], position: Size, week: Week) -> Bool {
 }
 
 pub fn Season.new(year: Year) -> Season {
+  claim result.year() == year and result.past.is_empty() and result.current.stamps.size == 0
+
   Season { past: [], current: Week(year, 1, year.first_roll()) }
 }
 
@@ -46,9 +48,45 @@ pub fn Season.rolls(self) -> List<Roll> {
   @past.map(week => week.after())
 }
 
-pub fn Season.stamp(edit self, who: Traveler, stamp: Stamp) { @current.stamp(who, stamp) }
+// A stamp replaces any that the traveler has already had this week.
+pub fn Season.stamp(edit self, who: Traveler, stamp: Stamp) {
+  spec from = old @place(who)
+  spec is_open = old @past.size < old @year().week_count()
+  spec has_visa =
+    old @year().visa(who) is some(visa) and visa.first <= old @current.number <= visa.last
+  spec has_room = old @current.crossers().size < old @year().gate_limit(old @current.number)
+  spec is_repeat = old @current.stamps.get(who) == stamp
 
-pub fn Season.blot(edit self, who: Traveler) { @current.blot(who) }
+  // So even a full gate takes a Delay, a turning away from the queue, or a crosser's stamp again.
+  claim succeeds
+    == (is_open and match (from, stamp) {
+      (:gone, _) | (:town, :admit) => false
+      (_, :delay) | (:queue, :expel) => true
+      (:queue, :admit) => has_visa and (has_room or is_repeat)
+      (:town, :expel) => has_room or is_repeat
+    })
+
+  claim if fails { identical(self, old self) } else { @current.stamps.get(who) == stamp }
+  claim only_stamp_differs(old self, self, who)
+
+  @current.stamp(who, stamp)
+}
+
+// Takes back a traveler's stamp for this week.
+pub fn Season.blot(edit self, who: Traveler) {
+  claim not @current.stamps.has(who)
+  claim only_stamp_differs(old self, self, who)
+
+  @current.blot(who)
+}
+
+// Nobody has moved, no past week has changed, and everyone else has the stamp that they had.
+spec fn only_stamp_differs(was: Season, now: Season, who: Traveler) -> Bool {
+  identical(now.past, was.past) and now.year() == was.year() and every other: Traveler {
+    now.place(other) == was.place(other)
+      and (other == who or now.current.stamps.get(other) == was.current.stamps.get(other))
+  }
+}
 
 // Carries out this week's stamps, and puts the next week on the desk.
 pub fn Season.open_gate(edit self) {
@@ -111,6 +149,25 @@ pub fn Season.go_back(edit self, number: Int) {
   if not (1 <= number <= @past.size) { return }
   @current = @past[number - 1]
   @past.truncate(number - 1)
+}
+
+// Compare the town in any week of a season with the town in the week before, or at the start: no
+// more have come or gone than that week's limit.
+pub proof fn gate_held(season: Season, number: Int) {
+  require 1 <= number <= season.past.size
+
+  spec rolls = season.rolls()
+  spec before = if number == 1 { season.year().first_roll() } else { rolls[number - 2] }
+  claim Traveler.all.count(who => before.is_in_town(who) != rolls[number - 1].is_in_town(who))
+    <= season.year().gate_limit(number)
+
+  spec past_week = season.past[number - 1]
+  week.gate_holds(past_week)
+  count_same(
+    Traveler.all,
+    who => before.is_in_town(who) != rolls[number - 1].is_in_town(who),
+    who => past_week.before.is_in_town(who) != (past_week.place(who) == :town),
+  )
 }
 
 // Whatever the clerk did, the almanac never has someone still standing at the gate.

@@ -93,10 +93,33 @@ pub fn Week.crosses(self, who: Traveler) -> Bool {
   needs_gate(@before.place(who), @stamps.get(who))
 }
 
-pub fn Week.crossers(self) -> List<Traveler> { Traveler.all.filter(who => @crosses(who)) }
+pub fn Week.crossers(self) -> List<Traveler> {
+  claim every who: Traveler {
+    result.has(who) == (@before.is_in_town(who) != (@place(who) == :town))
+  }
+
+  claim result.size == crossing_count(@before, @stamps)
+
+  proof count_same(
+    Traveler.all,
+    who => @crosses(who),
+    who => needs_gate(@before.place(who), @stamps.get(who)),
+  )
+  Traveler.all.filter(who => @crosses(who))
+}
 
 // Why a stamp can't be given, or none if it can. It would replace the traveler's earlier stamp.
 pub fn Week.refusal(self, who: Traveler, stamp: Stamp) -> Refusal? {
+  // The desk shows the reason, so it has to be true.
+  claim match result {
+    some(:season_over) => @number > @year.week_count()
+    some(:already_gone) => @before.place(who) == :gone
+    some(:already_in_town) => stamp == :admit and @before.place(who) == :town
+    some(:no_visa) => stamp == :admit and @year.visa(who) is some(visa) and @number < visa.first
+    some(:gate_full) => @crossers().size == @year.gate_limit(@number) and not @crosses(who)
+    none => true
+  }
+
   if @number > @year.week_count() { return :season_over }
   others_crossing = crossing_count(@before, @stamps) - Int(@crosses(who))
   match (@before.place(who), stamp) {
