@@ -5,6 +5,10 @@ import ./desk/desk { Desk }
 import ./desk/keys
 import ./game
 import ./masthead { Masthead }
+import ./rules/career { Career }
+
+// No handler starts a year over without asking.
+claim before Career.start_over(_, _) { dialog.confirm returned true }
 
 task show_the_top {
   restart on game.is_reading

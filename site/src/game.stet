@@ -73,8 +73,5 @@ pub action start_over() {
   if not is_sure { return }
 
   // Another tab may have turned to a different year while the question was up.
-  @saved.change(it => {
-    it.turn_to(asked_about)
-    it.season = Season(asked_about)
-  })
+  @saved.change(it => it.start_over(asked_about))
 }

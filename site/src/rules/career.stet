@@ -7,16 +7,39 @@ pub data Career is Json { season: Season, shelf: List<Season> = [] }
 
 pub fn Career.season_of(self, year: Year) -> Season {
   claim result.year() == year
+  claim if @season.year() == year {
+    identical(result, @season)
+  } else if any season in @shelf { season.year() == year } {
+    any season in @shelf { identical(result, season) }
+  } else {
+    result.past.is_empty() and result.current.stamps.size == 0
+  }
 
   if @season.year() == year { return @season }
   @shelf.first_where(season => season.year() == year) else Season(year)
 }
 
 pub fn Career.turn_to(edit self, year: Year) {
-  claim @season.year() == year
+  claim identical(@season, old @season_of(year))
+
+  // No year gains a stamp or loses one.
+  claim every other: Year { identical(@season_of(other), old @season_of(other)) }
 
   if @season.year() == year { return }
   chosen = @season_of(year)
-  @shelf.retain(season => season.year() != year)
+
+  // An edited save may have a stale copy of the desk's year, which would hide the one put aside.
+  @shelf.retain(season => season.year() != year and season.year() != @season.year())
   @shelf.push(replace(edit @season, chosen))
+}
+
+// Puts a year on the desk with none of its stamps.
+pub fn Career.start_over(edit self, year: Year) {
+  claim @season.year() == year and @season.past.is_empty() and @season.current.stamps.size == 0
+  claim every other: Year {
+    other == year or identical(@season_of(other), old @season_of(other))
+  }
+
+  @turn_to(year)
+  @season = Season(year)
 }
