@@ -1,5 +1,5 @@
 // What each harvest needs, what spoils it, and how it turned out.
-import ./meetings { Meeting }
+import ./meetings { Meeting, is_ascending }
 import ./travelers { Roll, Traveler }
 import ./years { Year }
 
@@ -62,7 +62,21 @@ table danger_of(harvest: Harvest) -> (Traveler, Traveler, Size, Traveler?) {
 
 // A year is judged on the harvests whose two travelers both come that year.
 pub fn at_stake(year: Year) -> List<Harvest> {
+  claim every harvest: Harvest {
+    result.has(harvest)
+      == (year.first_place(harvest.need().meeting.first) != :gone
+        and year.first_place(harvest.need().meeting.second) != :gone)
+  }
+
+  claim has_no_repeats(result)
+
   Harvest.all.filter(harvest => can_happen(harvest.need().meeting, year))
+}
+
+spec fn has_no_repeats(harvests: [Harvest]) -> Bool {
+  every later in 0..harvests.size {
+    every earlier in 0..later { harvests[earlier] != harvests[later] }
+  }
 }
 
 pub fn can_happen(meeting: Meeting, year: Year) -> Bool {
@@ -72,7 +86,12 @@ pub fn can_happen(meeting: Meeting, year: Year) -> Bool {
 pub type Blame = missed | not_prevented
 
 // A meeting that cost a harvest, with the weeks in which it did happen.
-pub data Fault { key blame: Blame, meeting: Meeting, weeks: List<Int> }
+pub type Fault {
+  pub readonly key blame: Blame,
+  pub readonly meeting: Meeting,
+  pub readonly weeks: List<Int>,
+}
+  claim is_ascending(@weeks)
 
 // There's no way to write a failure that doesn't name a meeting.
 pub type Outcome = good | failed(cause: Fault, also: Fault?)
@@ -94,7 +113,8 @@ pub fn Harvest.outcome(self, rolls: [Roll]) -> Outcome {
   spec was_spoiled = times(@danger().meeting, rolls) > @danger().at_most
   claim (result is :good) == (not was_missed and not was_spoiled)
 
-  // Each meeting that's to blame is named, with its weeks, and no other is.
+  // Each meeting that's to blame is named once, with its weeks, and no other is.
+  claim result.faults().size == Int(was_missed) + Int(was_spoiled)
   claim was_missed == any fault in result.faults() { fault.blame == :missed }
   claim was_spoiled == any fault in result.faults() { fault.blame == :not_prevented }
   claim every fault in result.faults() {
@@ -119,6 +139,16 @@ pub fn Harvest.outcome(self, rolls: [Roll]) -> Outcome {
 }
 
 pub fn gathered(year: Year, rolls: [Roll]) -> List<Harvest> {
+  claim every harvest: Harvest {
+    result.has(harvest) == (at_stake(year).has(harvest) and harvest.outcome(rolls) is :good)
+  }
+
+  claim has_no_repeats(result)
+
+  // Each point that the score falls short is a harvest with a meeting to name.
+  claim at_stake(year).size - result.size
+    == at_stake(year).count(harvest => not harvest.outcome(rolls).faults().is_empty())
+
   at_stake(year).filter(harvest => harvest.outcome(rolls) is :good)
 }
 
@@ -137,9 +167,10 @@ pub proof fn is_fair(harvest: Harvest, rolls: [Roll]) {
   }
 }
 
-// Two seasons with the same meetings in the same weeks have the same harvests, whatever else
-// differed between them.
+// If a harvest's two meetings fell in the same weeks of two seasons, it turned out the same,
+// whatever else differed between them.
 pub proof fn only_overlaps_matter(harvest: Harvest, mine: [Roll], yours: [Roll]) {
-  require every meeting: Meeting { meeting.weeks(mine) == meeting.weeks(yours) }
+  require harvest.need().meeting.weeks(mine) == harvest.need().meeting.weeks(yours)
+  require harvest.danger().meeting.weeks(mine) == harvest.danger().meeting.weeks(yours)
   claim harvest.outcome(mine) == harvest.outcome(yours)
 }

@@ -28,6 +28,7 @@ pub fn Meeting.weeks(self, rolls: [Roll]) -> List<Int> {
   }
 
   claim result.size == rolls.count(roll => @happens_in(roll))
+  claim is_ascending(result)
 
   var weeks = List<Int>()
   for i, roll in rolls {
@@ -35,4 +36,9 @@ pub fn Meeting.weeks(self, rolls: [Roll]) -> List<Int> {
   }
 
   weeks
+}
+
+// Each week is later than the one before it, so none is there twice.
+pub spec fn is_ascending(weeks: [Int]) -> Bool {
+  every i in 1..weeks.size { weeks[i - 1] < weeks[i] }
 }

@@ -1,5 +1,6 @@
 // A clerk's whole season: the weeks that are past, and the one that's on the desk.
 import json { Json }
+import ./meetings { is_ascending }
 import ./travelers { Place, Roll, Stamp, Traveler }
 import ./week { Week }
 import ./years { Year }
@@ -31,10 +32,18 @@ pub fn Season.is_over(self) -> Bool { @weeks_left() == 0 }
 pub fn Season.place(self, who: Traveler) -> Place { @current.before.place(who) }
 
 pub fn Season.all_in(self, place: Place) -> List<Traveler> {
+  claim every who: Traveler {
+    result.has(who) == (@year().has(who) and @place(who) == place)
+  }
+
   @year().cast().filter(who => @place(who) == place)
 }
 
 pub fn Season.weeks_in_town(self, who: Traveler) -> List<Int> {
+  claim every number in result { 1 <= number <= @past.size }
+  claim every i, week in @past { result.has(i + 1) == (week.place(who) == :town) }
+  claim is_ascending(result)
+
   @past.filter(week => week.place(who) == :town).map(week => week.number)
 }
 

@@ -101,6 +101,10 @@ pub fn Year.first_roll(self) -> Roll {
 
 pub fn Year.has(self, who: Traveler) -> Bool { @first_place(who) != :gone }
 
-pub fn Year.cast(self) -> List<Traveler> { Traveler.all.filter(who => @has(who)) }
+pub fn Year.cast(self) -> List<Traveler> {
+  claim every who: Traveler { result.has(who) == (@first_place(who) != :gone) }
+
+  Traveler.all.filter(who => @has(who))
+}
 
 pub fn Year.next(self) -> Year? { Year.all.get(Int(self) + 1) }

@@ -1,5 +1,5 @@
 // Small pieces of English that the desk and the almanac share.
-import ../rules/meetings { Meeting }
+import ../rules/meetings { Meeting, is_ascending }
 import ../rules/travelers { Place, Stamp, Traveler }
 
 // Gives "a", "a and b" or "a, b and c".
@@ -10,8 +10,9 @@ pub fn listed(items: [Text]) -> Text {
 
 pub fn names(travelers: [Traveler]) -> Text { listed(travelers.map(who => "{who.title}")) }
 
-// The weeks have to be in order.
 pub fn weeks(numbers: [Int]) -> Text {
+  proved require is_ascending(numbers)
+
   first = numbers.first() else return "no week"
   last = numbers[numbers.size - 1]
   if numbers.size == 1 { return "week {first}" }
@@ -22,6 +23,8 @@ pub fn weeks(numbers: [Int]) -> Text {
 pub fn pair(meeting: Meeting) -> Text { names([meeting.first, meeting.second]) }
 
 pub fn met(meeting: Meeting, numbers: [Int]) -> Text {
+  proved require is_ascending(numbers)
+
   if numbers.is_empty() { return "{pair(meeting)} never met" }
   alone = if meeting.chaperone is some(who) { " without {who.title}" } else { "" }
   "{pair(meeting)} met{alone} in {weeks(numbers)}"
