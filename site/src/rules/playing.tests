@@ -1,4 +1,5 @@
 // Helpers that play seasons for the other tests.
+import random
 import ./season { Season }
 import ./travelers { Stamp, Traveler }
 import ./years { Year }
@@ -22,6 +23,31 @@ pub fn muddle_through(year: Year, weeks: List<List<(Traveler, Stamp)>>) -> Seaso
   var season = Season(year)
   for stamps in weeks {
     for (who, stamp) in stamps {
+      season.stamp(who, stamp) catch _ { continue }
+    }
+
+    season.open_gate()
+  }
+
+  season
+}
+
+// A whole season, which keeps to a perfect plan for some weeks and then stamps by chance. Stamps
+// that are all drawn at random would seldom get a year's later meetings to happen.
+pub fn drawn_season(year: Year, seed: Int) -> Season {
+  var rng = random.new(seed)
+  var season = play(year, perfect_plan(year)[..max(0, rng.between(-3, year.week_count()))])
+  while not season.is_over() {
+    var cast = year.cast()
+    rng.shuffle(edit cast)
+    for who in cast {
+      stamp = match (season.place(who), rng.below(20)) {
+        (:queue, 0..=11) => Stamp.admit
+        (:queue, 12) | (:town, 0..=2) => Stamp.expel
+        (_, 19) => Stamp.delay
+        else => continue
+      }
+
       season.stamp(who, stamp) catch _ { continue }
     }
 
