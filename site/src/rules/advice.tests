@@ -1,4 +1,5 @@
-import ./playing { play }
+import ./plain { Stay, begins_with, stays_in, winning_plans }
+import ./playing { drawn_season, play }
 import ./years { Year }
 
 test "following the advice saves every harvest" {
@@ -27,4 +28,96 @@ test "a stamp that's still wet doesn't change the advice" {
   var season = play(:gentle, [])
   season.stamp(:frost, :expel)
   expect advise(season) == advise(play(:gentle, []))
+}
+
+fn can_be_won(season: Season, plans: [List<Stay>]) -> Bool {
+  stays = stays_in(season)
+  plans.any(plan => begins_with(plan, stays, season.past.size))
+}
+
+fn a_week_on(take season: Season, crossers: [Traveler]) -> Season {
+  for who in crossers {
+    season.stamp(who, if season.place(who) == :town { :expel } else { :admit })
+  }
+
+  season.open_gate()
+  season
+}
+
+// Every choice of crossers that the visas and the gate allow this week.
+fn choices(season: Season) -> List<List<Traveler>> {
+  var found: List<List<Traveler>> = [[]]
+  for who in season.all_in(:town)
+      + season.all_in(:queue).filter(who => season.current.has_visa(who)) {
+    for i in 0..found.size {
+      if found[i].size < season.current.limit() { found.push(found[i] + [who]) }
+    }
+  }
+
+  found
+}
+
+test "wherever a year can still be won, the search judges every choice as a plain one does" {
+  set_time_limit(120s)
+  year = each(Year.all)
+  plans = winning_plans(year)
+
+  // These are kept throughout, so a position that's wrongly taken for another spoils an answer.
+  var dead_ends = Set<Position>(), verdicts = Map<Position, Bool>()
+  var to_try: List<Season> = [Season(year)], wins = 0
+  while to_try.pop() is some(season) {
+    if season.is_over() {
+      wins += 1
+      continue
+    }
+
+    var good_choices = List<Set<Traveler>>()
+    for crossers in choices(season) {
+      next = a_week_on(season, crossers)
+      is_winnable = can_be_won(next, plans)
+      expect (way_on(next, edit dead_ends) is not none) == is_winnable
+      expect verdicts.get_or_insert(position_of(next), is_winnable) == is_winnable
+      if is_winnable {
+        good_choices.push(Set.of(crossers))
+        to_try.push(next)
+      }
+    }
+
+    advised = way_on(season, edit dead_ends) else panic("a way on was missed")
+    expect good_choices.has(Set.of(advised))
+  }
+
+  expect wins == plans.size
+}
+
+test "the dancers name the last week in which a drawn season could still be won" {
+  set_time_limit(120s)
+  year = each(Year.all)
+  plans = winning_plans(year)
+  var weeks_named = Set<Int>(), ways_on = 0
+  for seed in 0..40 {
+    var season = drawn_season(year, seed)
+
+    // Most are asked about partway through, with that week's stamps still wet.
+    season.go_back(year.week_count() + 1 - seed % 4)
+    stays = stays_in(season)
+    sound_weeks = List
+      .filled_by(season.past.size + 1, i => i)
+      .count(last => plans.any(plan => begins_with(plan, stays, last)))
+    match advise(season) {
+      :send_through(crossers) => {
+        expect sound_weeks == season.past.size + 1
+        for who in Traveler.all { season.blot(who) }
+        expect can_be_won(a_week_on(season, crossers), plans)
+        ways_on += 1
+      }
+      :go_back(number) => {
+        expect number == sound_weeks and number <= season.past.size
+        weeks_named.add(number)
+      }
+    }
+  }
+
+  // The draws have to reach both kinds of advice, and mistakes in most of the weeks.
+  expect ways_on > 0 and weeks_named.size * 2 > year.week_count()
 }
