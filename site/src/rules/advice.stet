@@ -1,8 +1,9 @@
 // The dancers' advice, which comes from searching every way to play the rest of the season.
-import ./harvests { at_stake }
+import ./harvests { Harvest, at_stake }
+import ./meetings { Meeting }
 import ./outlook { outlook_for }
 import ./season { Season }
-import ./travelers { Place, Traveler }
+import ./travelers { Place, Roll, Traveler }
 
 pub type Advice = send_through(List<Traveler>) | go_back(week: Int)
 
@@ -75,4 +76,40 @@ fn position_of(season: Season) -> Position {
   })
 
   Position { week: season.current.number, places: season.current.before.places, tallies }
+}
+
+// The search is right to treat two seasons in one position as the same. They have the same week on
+// the desk, and if they go on alike from there, each harvest is gathered in both or in neither.
+pub proof fn position_is_enough(
+  harvest: Harvest,
+  mine: Season,
+  yours: Season,
+  my_rolls: [Roll],
+  your_rolls: [Roll],
+) {
+  spec now = mine.past.size
+
+  require mine.year() == yours.year() and position_of(mine) == position_of(yours)
+  require at_stake(mine.year()).has(harvest)
+  require now <= my_rolls.size and now <= your_rolls.size
+  require identical(my_rolls[..now], mine.rolls()) and identical(your_rolls[..now], yours.rolls())
+  require identical(my_rolls[now..], your_rolls[now..])
+
+  claim mine.current.number == yours.current.number and mine.current.before == yours.current.before
+  claim (harvest.outcome(my_rolls) is :good) == (harvest.outcome(your_rolls) is :good)
+
+  spec at = at_stake(mine.year()).find(harvest) else 0
+  prove position_of(mine).tallies[at] == position_of(yours).tallies[at]
+  weeks_add_up(harvest.need().meeting, my_rolls, now)
+  weeks_add_up(harvest.need().meeting, your_rolls, now)
+  weeks_add_up(harvest.danger().meeting, my_rolls, now)
+  weeks_add_up(harvest.danger().meeting, your_rolls, now)
+}
+
+proof fn weeks_add_up(meeting: Meeting, rolls: [Roll], now: Int) {
+  require 0 <= now <= rolls.size
+  claim meeting.weeks(rolls).size
+    == meeting.weeks(rolls[..now]).size + meeting.weeks(rolls[now..]).size
+
+  count_join(rolls[..now], rolls[now..], roll => meeting.happens_in(roll))
 }
