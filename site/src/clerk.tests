@@ -1,9 +1,17 @@
 // Helpers that work the desk as a person would, for the page tests.
+import json
 import test_tabs { BrowserTab, css, open_tab, wait }
+import ./rules/career { Career }
+import ./rules/season { Season }
 import ./rules/travelers { Traveler }
 import ./rules/years { Year }
 
 pub fn sit_down() -> BrowserTab { open_tab("/") }
+
+// Puts a season on the desk, as if another tab had played it.
+pub fn load(tab: BrowserTab, season: Season) {
+  tab.store(:local, "career", json.encode(Career { season }))
+}
 
 pub fn call(tab: BrowserTab, who: Traveler) { tab.click(css(".index-tab[data-tip='{who.title}']")) }
 
@@ -27,7 +35,14 @@ pub fn work(tab: BrowserTab, weeks: List<List<Traveler>>) {
 
 // The weeks in which a chart has a cell that matches the selector.
 pub fn weeks_drawn(tab: BrowserTab, selector: Str) -> List<Int> {
-  [1, 2, 3, 4, 5, 6, 7, 8].filter(week => tab.count(css("{selector}[data-week='{week}']")) > 0)
+  total = tab.count(css(selector))
+  var weeks = List<Int>()
+  for week in 1..=8 {
+    if weeks.size == total { break }
+    if tab.count(css("{selector}[data-week='{week}']")) > 0 { weeks.push(week) }
+  }
+
+  weeks
 }
 
 // Works the whole of the first year, and opens its almanac.

@@ -14,6 +14,10 @@ pub const not_yet = 99
 
 pub fn Stay.covers(self, week: Int) -> Bool { @came <= week < @left }
 
+pub fn Stay.weeks(self, last: Int) -> List<Int> {
+  List.filled_by(last, i => i + 1).filter(week => @covers(week))
+}
+
 // Reads everyone's stay from the stamps of the past weeks, in the order of Traveler.all.
 pub fn stays_in(season: Season) -> List<Stay> {
   Traveler.all.map(who => {
@@ -87,6 +91,20 @@ pub fn Terms.weeks(self, stays: [Stay], last: Int) -> List<Int> {
 
 pub fn Terms.are_kept(self, stays: [Stay], last: Int) -> Bool {
   @fewest <= @weeks(stays, last).size <= @most
+}
+
+// The sentence in which a letter or the almanac should tell of these weeks. Two stays overlap in
+// one run of weeks, which a chaperone can't split, since both chaperones are in town from the
+// start.
+pub fn Terms.told(self, weeks: [Int]) -> Text {
+  pair = "{@first.title} and {@second.title}"
+  alone = if @chaperone is some(who) { " without {who.title}" } else { "" }
+  match weeks {
+    [] => "{pair} never met."
+    [only] => "{pair} met{alone} in week {only}."
+    [one, other] => "{pair} met{alone} in weeks {one} and {other}."
+    else => "{pair} met{alone} in weeks {weeks[0]} to {weeks[weeks.size - 1]}."
+  }
 }
 
 // Every way to give the travelers stays that the visas and the gate allow, and that saves every
