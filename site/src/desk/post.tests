@@ -1,5 +1,8 @@
 import test_tabs { css }
-import ../clerk { sit_down, work }
+import ../clerk { load, sit_down, work }
+import ../rules/plain { harvests_of, stays_in, to_meet, to_part }
+import ../rules/playing { drawn_season }
+import ../rules/years { Year }
 
 with test_tabs
 
@@ -43,4 +46,32 @@ test "a complaint says whether time ran out or the travelers went" {
   reasons = tab.texts(css(".news-missed small"))
   expect reasons[0] == "Time has run out for Blossom and Bees."
   expect reasons[3] == "Seedlings and Mud can’t have their time together, with both gone."
+}
+
+test "each failed harvest brings one complaint, which names its meeting" {
+  set_time_limit(120s)
+  year = each(Year.all)
+  tab = sit_down()
+  for seed in 0..12 {
+    season = drawn_season(year, seed)
+    (stays, last) = (stays_in(season), year.week_count())
+    load(tab, season)
+    titles = tab.texts(css(".news-missed h3, .news-spoiled h3"))
+    reasons = tab.texts(css(".news-missed small, .news-spoiled small"))
+    for harvest in harvests_of(year) {
+      (need, danger) = (to_meet(harvest), to_part(harvest))
+      (is_met, is_parted) = (need.are_kept(stays, last), danger.are_kept(stays, last))
+      title = "A complaint: {harvest.title}"
+      expect titles.count(other => other == title) == Int(not is_met or not is_parted)
+      reason = reasons[titles.find(title) else continue]
+
+      // The villager writes as soon as the pair have had one week too many.
+      tells_of_spoiling =
+        not is_parted and reason == danger.told(danger.weeks(stays, last)[..danger.most + 1])
+      pair = "{need.first.title} and {need.second.title}"
+      tells_of_missing = not is_met
+        and (reason.starts_with("{pair} can’t") or reason == "Time has run out for {pair}.")
+      expect tells_of_spoiling or tells_of_missing
+    }
+  }
 }

@@ -1,7 +1,13 @@
 import test_tabs { css }
-import ../clerk { sit_down, weeks_drawn, work }
+import ../clerk { choose, load, sit_down, weeks_drawn, work }
+import ../rules/plain { not_yet, stays_in }
+import ../rules/playing { drawn_season }
+import ../rules/travelers { Place }
+import ../rules/years { Year }
 
-test "the register draws each stay, and what's left of each visa" with test_tabs {
+with test_tabs
+
+test "the register draws each stay, and what's left of each visa" {
   tab = sit_down()
   work(tab, [[:sunshine], [:frost, :mud], [:sunshine]])
   expect weeks_drawn(tab, ".stay-frost .present") == [1]
@@ -11,4 +17,65 @@ test "the register draws each stay, and what's left of each visa" with test_tabs
   expect weeks_drawn(tab, ".stay-seedlings .visa") == [4, 5]
   expect tab.texts(css(".now")) == ["4"]
   expect tab.texts(css(".limits b")) == ["2", "2", "2", "2", "3", "2"]
+}
+
+table limits_shown(year: Year) -> Str {
+  :gentle => "222232"
+  :early  => "2222222"
+  :wet    => "12223331"
+  :frozen => "23023322"
+}
+
+// The weeks in which each of Spring's followers may be admitted, in the register's order.
+table visas_shown(year: Year) -> List<Str> {
+  :gentle => ["1234", "1234", "2345", "1234", "3456"]
+  :early  => ["123", "234", "1", "234", "345", "456"]
+  :wet    => ["123", "1234", "456", "123", "3456", "34567", "5678"]
+  :frozen => ["2345", "2345", "1234", "4567", "123", "56", "567"]
+}
+
+test "each year begins with its own limits and visas" {
+  year = each(Year.all)
+  tab = sit_down()
+  choose(tab, year)
+  expect tab.texts(css(".limits b")).join("") == limits_shown(year)
+  for i, who in year.cast().filter(who => not who.follows_winter) {
+    expect weeks_drawn(tab, ".stay-{who.name} .visa").map(week => "{week}").join("")
+      == visas_shown(year)[i]
+  }
+}
+
+// Works out where someone is from their stamps and their visa alone.
+fn place_of(who: Traveler, season: Season) -> Place {
+  (stay, last) = (stays_in(season)[Int(who)], season.past.size)
+  if stay.covers(last) { return :town }
+  is_unstamped = stay.came == not_yet and stay.left == not_yet
+  if is_unstamped and season.year().visa(who) is some(visa) and visa.last > last {
+    :queue
+  } else {
+    :gone
+  }
+}
+
+test "partway through a drawn season, the register, the papers and the view agree with its stamps" {
+  set_time_limit(120s)
+  year = each(Year.all)
+  tab = sit_down()
+  for last in 1..=year.week_count() {
+    var season = drawn_season(year, last)
+    season.go_back(last + 1)
+    load(tab, season)
+    stays = stays_in(season)
+    expect tab.texts(css(".index-tab small"))
+      == year.cast().map(who => "{place_of(who, season).name}")
+    expect tab.count(css(".in-gone")) == year.cast().count(who => place_of(who, season) == :gone)
+    for place in [Place.town, Place.queue] {
+      there = year.cast().filter(who => place_of(who, season) == place)
+      expect tab.texts(css(".in-{place.name} .name")) == there.map(who => "{who.title}")
+    }
+
+    for who in year.cast() {
+      expect weeks_drawn(tab, ".stay-{who.name} .present") == stays[Int(who)].weeks(last)
+    }
+  }
 }
