@@ -1,8 +1,33 @@
-import ./playing { play }
+import ./playing { drawn_season, play }
+import ./travelers { Traveler }
 
 test "a stale copy on the shelf doesn't replace the year that's put aside" {
   played = play(:wet, [[:sunshine], [:mud]])
   var career = Career { season: played, shelf: [Season(:wet)] }
   career.turn_to(:gentle)
   expect career.season_of(:wet) == played
+}
+
+test "a saved career reads back, with every year's stamps in their order" (
+  seed: u32,
+  week: u8,
+  year: Year,
+) {
+  var career = Career { season: Season(year) }
+  for other in Year.all {
+    career.turn_to(other)
+    career.season = drawn_season(other, seed)
+    career.season.go_back(week % 10)
+  }
+
+  career.turn_to(year)
+  loaded = json.decode<Career>(json.encode(career))
+  expect loaded == career
+  for other in Year.all {
+    expect stamps_in_order(loaded.season_of(other)) == stamps_in_order(career.season_of(other))
+  }
+}
+
+fn stamps_in_order(season: Season) -> List<Traveler> {
+  season.past.flat_map(week => week.stamps.keys()) + season.current.stamps.keys()
 }
