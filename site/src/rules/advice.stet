@@ -110,6 +110,4 @@ proof fn weeks_add_up(meeting: Meeting, rolls: [Roll], now: Int) {
   require 0 <= now <= rolls.size
   claim meeting.weeks(rolls).size
     == meeting.weeks(rolls[..now]).size + meeting.weeks(rolls[now..]).size
-
-  count_join(rolls[..now], rolls[now..], roll => meeting.happens_in(roll))
 }
