@@ -29,6 +29,9 @@ test "each failed harvest names its meeting, and draws the weeks" {
     == ["The meeting that should have been prevented", "The meeting that was missed"]
   expect tab.has_text(css(".of-trout .story"), "Slush")
     and tab.has_text(css(".of-barley .story"), "Nothing took root")
+
+  // The story of a harvest that failed twice over is that of the meeting which is named first.
+  expect tab.has_text(css(".of-apples .story"), "scorched brown")
   expect weeks_drawn(tab, ".of-trout .stay-snow .present") == [1, 2, 3, 4]
   expect weeks_drawn(tab, ".of-trout .stay-mud .marked") == [3, 4]
 }

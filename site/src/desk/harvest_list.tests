@@ -1,5 +1,6 @@
 import test_tabs { css }
-import ../clerk { call, sit_down, work }
+import ../clerk { call, choose, sit_down, work }
+import ../rules/travelers { Traveler }
 
 with test_tabs
 
@@ -31,4 +32,25 @@ test "the meetings of the traveler at the desk are picked out" {
   call(tab, :blossom)
   expect tab.texts(css(".need .relevant .names")) == ["Blossom & Bees", "Long Evenings & Blossom"]
   expect tab.texts(css(".clash .relevant .names")) == ["Frost & Blossom"]
+}
+
+test "two weeks' grace are counted down, and then the harvest is spoiled" {
+  tab = sit_down()
+  choose(tab, :early)
+  cabbages = 7
+  var shown = List<(Text, Text)>()
+  weeks: List<List<Traveler>> = [[:seedlings], [:lambs], [], []]
+  for crossers in weeks {
+    work(tab, [crossers])
+    shown.push(
+      (tab.texts(css(".clash small"))[cabbages], tab.texts(css(".standing small"))[cabbages])
+    )
+  }
+
+  expect shown == [
+    ("2 weeks’ grace left", "on course"),
+    ("1 week’s grace left", "on course"),
+    ("0 weeks’ grace left", "on course"),
+    ("met for 3 weeks", "spoiled"),
+  ]
 }
