@@ -20,33 +20,63 @@ Chromium. These commands need Node 22.15 or later.
 
 ## The rules, and what's proved
 
-The claims are in site/src/rules, and hold for any stamps in any order.
+The claims hold for any stamps in any order. Most are in site/src/rules.
 
 - **Every traveler is in the queue, in town or gone.** The type that holds them has just one place
-  for each. It's proved that each week begins where the last one left off, that nobody enters or
-  leaves town without the stamp for that, and that opening the gate never brings back someone who
-  has gone, or puts anyone back in the queue.
-- **No more cross in a week than the gate allows.** It's proved that those who come in and those who
-  go out are together within the week's limit, and that a gate with room refuses nobody who may
-  cross. A refused stamp changes nothing. Nobody is admitted without a visa, though reading a visa's
-  dates is only tested.
+  for each. It's proved that each week begins where the last one left off, that opening the gate
+  carries out every stamp, and that nobody enters or leaves town without the stamp for that. Opening
+  it never brings back someone who has gone, or puts anyone back in the queue. Someone who is neither
+  admitted nor turned away waits until their visa's last week is over and then goes, so the queue is
+  empty when a season ends.
+- **No more cross in a week than the gate allows.** It's proved that in every week of a season, those
+  who come in and those who go out are together within that week's limit, and that nobody is admitted
+  outside their visa's dates. It's also proved exactly which stamps are taken: a gate with room
+  refuses nobody who may cross, and a full one still takes a Delay, a turning away from the queue, or
+  a crosser's own stamp again. A refused stamp changes nothing, and the reason that the rules give
+  the desk is true. Giving a stamp or taking it back moves nobody, and changes no other stamp.
 - **Outcomes follow from the exact weeks that travelers overlapped.** It's proved that a meeting's
-  weeks are just those when both were in town, less any when their chaperone was there too (Snow
-  shields Seedlings from Frost, and North Wind dries Mud and Rain). A harvest is good exactly when one
-  meeting was long enough and the other wasn't too long, and two seasons with the same meetings have
-  the same harvests.
+  weeks are just those when both were in town, less any when their chaperone was there too. A harvest
+  is good exactly when one meeting was long enough and the other wasn't too long, and nothing else
+  about the season affects it. A year is judged on just the harvests whose pair both come that year,
+  and the score counts each good one once.
 - **Each failed harvest names the meeting that was missed or should have been prevented.** A failure
-  can't be built without one. It's proved that it names each meeting that's to blame, with its
-  weeks, and no other, and never asks you to have prevented one that didn't happen.
+  can't be built without one. It's proved that it names each meeting that's to blame once, with its
+  weeks, and no other, and never asks you to have prevented one that didn't happen. Each point that
+  the score falls short is such a failure. Any weeks that the page puts into words are in order.
+- **A harvest that's called lost stays lost.** That's proved, and so is that a villager's news is a
+  complaint in just the week that their harvest is lost, and that they have none after it.
+- **A year that you leave keeps its stamps.** It's proved that turning to another year changes no
+  year's stamps, that starting one over clears only that one, and that the page does so only after a
+  yes to a question.
+
+### Where the proofs stop
+
+- They take the tables as given: who comes each year, the visas, the limits, and each harvest's pairs,
+  weeks and chaperone (Snow shields Seedlings from Frost, and North Wind dries Mud and Rain).
+- They end at the values that the rules return. That the buttons call the right rule, and that the page
+  draws its answer, is tested. A handler could also replace the season on the desk without asking, and
+  no claim would notice.
+- They're about calls that return, and none says that the page can't panic. The claim that it asks
+  first relies on Stet's experimental model of a page.
 
 ## What's only tested
 
-- All that the page shows: the desk, the letters, the charts, the score, and the almanac's words and
-  pictures. The tests read back samples of these, and not every line of the story.
-- The tables of visas, limits and harvests. Each year can be won, and the tests win all four.
-- Which letters are sent, and that a harvest that's called lost stays lost.
-- The dancers' advice.
-- Saving. A save holds only stamps, which are played again through the rules when it's loaded.
+Several tests compare with a plain version of the game, in rules/plain.tests. It has its own copy of
+the harvests' terms, and works from each traveler's stay.
+
+- **The tables.** The tests have a second copy of the visas, limits and harvests, and win all four years.
+- **The almanac.** Drawn seasons are read back until every harvest of every year has been seen gathered,
+  missed and, where it can be, spoiled. Each time the score, pair, blame and weeks are checked, in the
+  words and in the chart. Its stories and pictures are only sampled.
+- **The desk.** The register, everyone's place and the complaints are read back for drawn seasons in all
+  four years. The other letters, the pleas and the list of harvests are only sampled.
+- **The dancers' advice.** A plain search lists every way to win each year. The dancers' search agrees
+  with it on every choice of crossers, at every point along those ways. "It went wrong in week N" is
+  compared with it on drawn seasons. The search isn't proved, but two things that it relies on are: a
+  lost harvest stays lost, and the same play gathers the same harvests in any two seasons that it
+  treats as one.
+- **Saving.** A save holds only stamps, which are played again through the rules when it's loaded. So a
+  save is checked at run time, and one that breaks a rule begins a new game.
 
 ## Where the brief was silent
 
