@@ -1,17 +1,17 @@
 // Helpers that work the desk as a person would, for the page tests.
 import json
 import test_tabs { BrowserTab, css, open_tab, wait }
-import ./rules/career { Career }
 import ./rules/season { Season }
 import ./rules/travelers { Traveler }
 import ./rules/years { Year }
 
 pub fn sit_down() -> BrowserTab { open_tab("/") }
 
+// The text of a save that has only this season.
+pub fn save_of(season: Season) -> Text { `{"season":` + json.encode(season) + `,"shelf":[]}` }
+
 // Puts a season on the desk, as if another tab had played it.
-pub fn load(tab: BrowserTab, season: Season) {
-  tab.store(:local, "career", json.encode(Career { season }))
-}
+pub fn load(tab: BrowserTab, season: Season) { tab.store(:local, "career", save_of(season)) }
 
 pub fn call(tab: BrowserTab, who: Traveler) { tab.click(css(".index-tab[data-tip='{who.title}']")) }
 

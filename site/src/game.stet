@@ -1,15 +1,14 @@
 // The page's state, and everything that the clerk can do to it.
 import storage
 import widgets/dialog
-import ./rules/career { Career }
+import ./rules/career { Career, Move }
 import ./rules/years { Year }
-import ./rules/season { Season }
 import ./rules/travelers { Stamp, Traveler }
 
 // The gate stands open this long, so a double click can't spend two weeks.
 const crossing_time = 1200ms
 
-live saved = storage.slot("career", Career { season: Season(:gentle) })
+live saved = storage.slot("career", Career())
 var called = Traveler.sunshine
 var wants_almanac = false
 
@@ -30,19 +29,20 @@ pub fn call_next() {
   @called = present.first_where(who => Int(who) > Int(@at_desk)) else present.first() else return
 }
 
-// The desk shows why a stamp would be refused, so a refusal needs no message here.
-pub fn stamp(choice: Stamp) {
-  who = @at_desk
-  @saved.change(it => it.season.stamp(who, choice)) catch _ { return }
+fn make(move: Move) {
+  shown = @season
+  @saved.change(it => it.play(shown, move))
 }
 
-pub fn blot(who: Traveler) { @saved.change(it => it.season.blot(who)) }
+pub fn stamp(choice: Stamp) { make(:stamp(@at_desk, choice)) }
+
+pub fn blot(who: Traveler) { make(:blot(who)) }
 
 pub action open_gate() {
   skip if running
 
   @wants_almanac = false
-  @saved.change(it => it.season.open_gate())
+  make(:open_gate)
   if @season.all_in(:queue).first_where(who => @week.has_visa(who)) is some(who) {
     @called = who
   } else if @season.place(@at_desk) == :gone {
@@ -56,7 +56,7 @@ pub fn open_almanac() { @wants_almanac = true }
 
 pub fn close_almanac() { @wants_almanac = false }
 
-pub fn go_back(number: Int) { @saved.change(it => it.season.go_back(number)) }
+pub fn go_back(number: Int) { make(:go_back(number)) }
 
 pub fn turn_to(chosen: Year) { @saved.change(it => it.turn_to(chosen)) }
 

@@ -1,9 +1,16 @@
 // The season on the desk, and those of other years that have been put aside.
 import json { Json }
 import ./season { Season }
+import ./travelers { Stamp, Traveler }
 import ./years { Year }
 
-pub data Career is Json { season: Season, shelf: List<Season> = [] }
+// Other files can't write the fields, so a season changes only in the ways below.
+pub type Career { pub readonly season: Season, shelf: List<Season> = [] }
+pub Career is Json
+
+pub type Move = stamp(Traveler, Stamp) | blot(Traveler) | open_gate | go_back(week: Int)
+
+pub fn Career.new() -> Career { Career { season: Season(:gentle) } }
 
 pub fn Career.season_of(self, year: Year) -> Season {
   claim result.year() == year
@@ -17,6 +24,25 @@ pub fn Career.season_of(self, year: Year) -> Season {
 
   if @season.year() == year { return @season }
   @shelf.first_where(season => season.year() == year) else Season(year)
+}
+
+// Makes a move that the clerk chose while looking at `shown`. A tab that has been asleep may show a
+// season that's no longer the one on the desk.
+pub fn Career.play(edit self, shown: Season, move: Move) {
+  // No year changes unless it stood just as the clerk saw it.
+  claim every year: Year {
+    identical(@season_of(year), old @season_of(year)) or old @season_of(year) == shown
+  }
+
+  claim @season.year() == old @season.year()
+
+  match move {
+    // The desk shows why a stamp would be refused, so a refusal needs no message.
+    :stamp(who, stamp) => @season.stamp(who, stamp) catch _ { return }
+    :blot(who) => @season.blot(who)
+    :open_gate => @season.open_gate()
+    :go_back(number) => @season.go_back(number)
+  }
 }
 
 pub fn Career.turn_to(edit self, year: Year) {
