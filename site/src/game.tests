@@ -12,4 +12,16 @@ test "a tab that has been asleep doesn't wind back the year that another has pla
   tab.click("Back a week")
   expect tab.texts(css(".gate-bar h2")) == ["Week 7 of 8"]
   expect tab.stored(:local, "career") == elsewhere
+
+  // It has caught up, so its next press counts.
+  tab.click("Back a week")
+  expect tab.texts(css(".gate-bar h2")) == ["Week 6 of 8"]
+}
+
+test "a season can be played while nothing can be saved" {
+  tab = sit_down()
+  tab.set_storage_full(true)
+  work(tab, [[:sunshine], [:mud]])
+  expect tab.is_visible("Week 3 of 6") and tab.has_text(css("body"), "couldn't be saved")
+  expect tab.texts(css(".in-town .name")) == ["Frost", "Snow", "Long Evenings", "Sunshine", "Mud"]
 }

@@ -36,6 +36,7 @@ pub fn Career.play(edit self, shown: Season, move: Move) {
 
   claim @season.year() == old @season.year()
 
+  if @season != shown { return }
   match move {
     // The desk shows why a stamp would be refused, so a refusal needs no message.
     :stamp(who, stamp) => @season.stamp(who, stamp) catch _ { return }
