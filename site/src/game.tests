@@ -1,5 +1,5 @@
 import test_tabs { css }
-import ./clerk { save_of, sit_down, work }
+import ./clerk { load, save_of, sit_down, work }
 import ./rules/playing { perfect_plan, play }
 
 with test_tabs
@@ -24,4 +24,18 @@ test "a season can be played while nothing can be saved" {
   work(tab, [[:sunshine], [:mud]])
   expect tab.is_visible("Week 3 of 6") and tab.has_text(css("body"), "couldn't be saved")
   expect tab.texts(css(".in-town .name")) == ["Frost", "Snow", "Long Evenings", "Sunshine", "Mud"]
+}
+
+test "redoing a finished year from week 1 asks before its stamps are torn up" {
+  tab = sit_down()
+  won = play(:gentle, perfect_plan(:gentle))
+  load(tab, won)
+  tab.click("Read the almanac")
+  tab.click("Redo from week 1")
+  expect tab.stored(:local, "career") == save_of(won)
+  tab.click("Keep them")
+  expect tab.is_visible("7 of 7 harvests gathered")
+  tab.click("Redo from week 1")
+  tab.click("Tear them up")
+  expect tab.is_visible("Week 1 of 6") and tab.texts(css(".crosser")) == ["in"]
 }
