@@ -7,8 +7,12 @@ import ./game
 import ./masthead { Masthead }
 import ./rules/career { Career }
 
-// No handler starts a year over without asking.
+// No handler tears up stamps without asking, whether it starts a year over or goes back in one.
 claim before Career.start_over(_, _) { dialog.confirm returned true }
+
+claim before Career.play(_, shown, move) {
+  if move is :go_back(number) and shown.has_stamps_after(number) { dialog.confirm returned true }
+}
 
 task show_the_top {
   restart on game.is_reading

@@ -147,8 +147,17 @@ pub fn Season.open_gate(edit self) {
   @past.push(replace(edit @current, next))
 }
 
+// Whether going back to this week would tear up any stamps.
+pub fn Season.has_stamps_after(self, number: Int) -> Bool {
+  (@past + [@current]).any(week => week.number > number and week.stamps.size > 0)
+}
+
 // Puts a past week back on the desk, with the stamps that it had.
 pub fn Season.go_back(edit self, number: Int) {
+  claim old @has_stamps_after(number) or every week in old (@past + [@current]) {
+    week.stamps.size == 0 or (@past + [@current]).has(week)
+  }
+
   claim if 1 <= number <= old @past.size {
     @current == (old @past)[number - 1] and @past == (old @past)[..number - 1]
   } else {
