@@ -56,7 +56,13 @@ pub fn open_almanac() { @wants_almanac = true }
 
 pub fn close_almanac() { @wants_almanac = false }
 
-pub fn go_back(number: Int) { make(:go_back(number)) }
+pub action go_back(number: Int) {
+  skip if running
+
+  shown = @season
+  if shown.has_stamps_after(number) and not await may_tear_up("after week {number}") { return }
+  @saved.change(it => it.play(shown, :go_back(number)))
+}
 
 pub fn turn_to(chosen: Year) { @saved.change(it => it.turn_to(chosen)) }
 
@@ -64,14 +70,17 @@ pub action start_over() {
   skip if running
 
   asked_about = @year
-  is_sure = await dialog.confirm(
-    "Tear up the stamps of {asked_about.title}?",
+  if not await may_tear_up("of {asked_about.title}") { return }
+
+  // Another tab may have turned to a different year while the question was up.
+  @saved.change(it => it.start_over(asked_about))
+}
+
+fn may_tear_up(which: Str) -> Bool {
+  await dialog.confirm(
+    "Tear up the stamps {which}?",
     accept: "Tear them up",
     decline: "Keep them",
     is_destructive: true,
   )
-  if not is_sure { return }
-
-  // Another tab may have turned to a different year while the question was up.
-  @saved.change(it => it.start_over(asked_about))
 }

@@ -1,5 +1,5 @@
 import test_tabs { css }
-import ./clerk { load, save_of, sit_down, work }
+import ./clerk { choose, load, save_of, sit_down, work }
 import ./rules/playing { perfect_plan, play }
 
 with test_tabs
@@ -38,4 +38,31 @@ test "redoing a finished year from week 1 asks before its stamps are torn up" {
   tab.click("Redo from week 1")
   tab.click("Tear them up")
   expect tab.is_visible("Week 1 of 6") and tab.texts(css(".crosser")) == ["in"]
+}
+
+test "going back a week asks if this week has stamps, and so do the dancers" {
+  tab = sit_down()
+  work(tab, [[:frost]])
+  clerk.stamp(tab, :mud, "Admit")
+  tab.click("Back a week")
+  expect tab.is_visible("Tear up the stamps after week 1?")
+  tab.click("Keep them")
+  expect tab.is_visible("Week 2 of 6") and tab.texts(css(".crosser")) == ["in"]
+  tab.click("Ask the dancers")
+  tab.click("Go back to week 1")
+  tab.click("Tear them up")
+  expect tab.is_visible("Week 1 of 6") and tab.texts(css(".crosser")) == ["out"]
+}
+
+test "a yes tears up nothing if another tab has changed the season since the question" {
+  tab = sit_down()
+  work(tab, [[:sunshine]])
+  clerk.stamp(tab, :mud, "Admit")
+  other = sit_down()
+  tab.click("Back a week")
+  choose(other, :wet)
+  work(other, [[:sunshine], [:mud]])
+  tab.click("Tear them up")
+  tab.click("Year 3 of 4")
+  expect tab.texts(css(".year i")) == ["In week 2", "Not begun", "In week 3", "Not begun"]
 }
