@@ -31,3 +31,15 @@ test "in a later year, the dancers name the week that went wrong and then put it
   tab.click("Ask the dancers")
   expect tab.has_text(css(".counsel"), "Out with Lambs! In with Mud!")
 }
+
+test "back in the week that went wrong, the dancers say to change the stamp that did it" {
+  tab = sit_down()
+  work(tab, [[:sunshine], [:blossom]])
+  tab.click("Ask the dancers")
+  tab.click("Go back to week 2")
+  tab.click("Ask the dancers")
+  expect tab.texts(css(".counsel p")) == [
+    "“Delay Blossom after all! Stamp nothing else this week, and leave the stamping to us! "
+      + "You can still save every harvest. Hoo!”",
+  ]
+}
