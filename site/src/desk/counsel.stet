@@ -2,7 +2,7 @@
 import widgets/dialog
 import ../art/dancers { Dancer }
 import ../game
-import ../rules/advice { advise }
+import ../rules/advice { advise, wrongly_stamped }
 import ../rules/season { Season }
 import ../rules/travelers { Traveler }
 import ../words/phrases
@@ -38,11 +38,19 @@ pub view Counsel(on.close) {
   </dialog.Dialog>
 }
 
+// The Delays come first, since they replace the wrong stamps and so make room at the gate.
 fn orders(season: Season, crossers: [Traveler]) -> Text {
+  delayed = phrases.names(wrongly_stamped(season, crossers))
+  (amends, other) = if delayed.is_empty() {
+    ("", "")
+  } else {
+    ("Delay {delayed} after all! ", " else")
+  }
+
   leaving = phrases.names(crossers.filter(who => season.place(who) == :town))
   coming = phrases.names(crossers.filter(who => season.place(who) == :queue))
-  match (leaving.is_empty(), coming.is_empty()) {
-    (true, true) => "Stamp nothing this week, and leave the stamping to us!"
+  amends + match (leaving.is_empty(), coming.is_empty()) {
+    (true, true) => "Stamp nothing{other} this week, and leave the stamping to us!"
     (true, false) => "In with {coming}, and leave the rest be!"
     (false, true) => "Out with {leaving}, and leave the rest be!"
     (false, false) => "Out with {leaving}! In with {coming}!"

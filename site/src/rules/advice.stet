@@ -23,6 +23,13 @@ pub fn advise(season: Season) -> Advice {
   :go_back(1)
 }
 
+// Those who have been stamped in or out this week, though the advice is that they stay put.
+pub fn wrongly_stamped(season: Season, crossers: [Traveler]) -> List<Traveler> {
+  Traveler.all.filter(
+    who => season.current.stamps.get(who) is some(:admit | :expel) and not crossers.has(who)
+  )
+}
+
 fn unstamped(take season: Season) -> Season {
   for who in Traveler.all { season.blot(who) }
   season
