@@ -1,5 +1,5 @@
 import test_tabs { css, open_tab, wait }
-import ../clerk { sit_down, stamp, work }
+import ../clerk { choose, sit_down, stamp, weeks_drawn, work }
 
 with test_tabs
 
@@ -31,6 +31,16 @@ test "the clerk is warned of visas that are about to run out" {
   stamp(tab, :mud, "Admit")
   stamp(tab, :blossom, "Delay")
   expect tab.texts(css(".last-call")) == ["Last week to admit Blossom!"]
+}
+
+test "the last call for the Lambs comes before the gate freezes, though their visa runs on" {
+  tab = sit_down()
+  choose(tab, :frozen)
+  work(tab, [[]])
+  expect tab.texts(css(".last-call")) == ["Last week to admit Lambs!"]
+  expect weeks_drawn(tab, ".stay-lambs .visa") == [2]
+  work(tab, [[]])
+  expect tab.is_visible("The gate is frozen shut") and tab.count(css(".last-call")) == 0
 }
 
 test "going back a week finds its stamps still wet" {
