@@ -39,7 +39,7 @@ view Crossings() {
   live crossers = game.week.crossers()
   live limit = game.week.limit()
   live giving_up = game.season.all_in(:queue).filter(
-    who => game.week.is_last_chance(who) and (game.week.stamps.get(who) else :delay) == :delay
+    who => game.week.is_last_call(who) and (game.week.stamps.get(who) else :delay) == :delay
   )
 
   <p class="allowance" role="status">

@@ -68,6 +68,7 @@ view Stay(season: Season, who: Traveler, marked: [Int]) {
 }
 
 fn may_enter(season: Season, who: Traveler, number: Int) -> Bool {
-  visa = season.year().visa(who) else return false
-  season.place(who) == :queue and max(visa.first, season.current.number) <= number <= visa.last
+  season.place(who) == :queue
+    and number >= season.current.number
+    and season.year().weeks_to_admit(who).has(number)
 }

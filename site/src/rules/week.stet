@@ -85,6 +85,17 @@ pub fn Week.is_last_chance(self, who: Traveler) -> Bool {
   @year.visa(who) is some(visa) and visa.last <= @number
 }
 
+// Whether someone in the queue may be admitted this week, and never after it.
+pub fn Week.is_last_call(self, who: Traveler) -> Bool {
+  spec weeks = @year.weeks_to_admit(who)
+  claim result
+    == (@before.place(who) == :queue
+      and weeks.has(@number)
+      and every week in weeks { week <= @number })
+
+  @before.place(who) == :queue and @year.weeks_to_admit(who).max() == @number
+}
+
 pub fn Week.limit(self) -> Size { @year.gate_limit(@number) }
 
 pub fn Week.crosses(self, who: Traveler) -> Bool {
@@ -172,6 +183,13 @@ pub proof fn gate_holds(week: Week) {
     who => week.before.is_in_town(who) != (week.place(who) == :town),
     who => needs_gate(week.before.place(who), week.stamps.get(who)),
   )
+}
+
+// The weeks that the desk offers for admitting someone are just those in which the stamp is taken,
+// so long as nobody else is crossing.
+pub proof fn offers_are_honest(week: Week, who: Traveler) {
+  require week.before.place(who) == :queue and week.crossers().is_empty()
+  claim week.year.weeks_to_admit(who).has(week.number) == (week.refusal(who, :admit) is none)
 }
 
 proof fn one_stamp_changes(

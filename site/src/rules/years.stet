@@ -85,6 +85,14 @@ pub fn Year.visa(self, who: Traveler) -> Visa? {
   Visa { first, last }
 }
 
+// The weeks in which someone who is still in the queue may be admitted.
+pub fn Year.weeks_to_admit(self, who: Traveler) -> List<Int> {
+  visa = @visa(who) else return []
+  var weeks = List<Int>()
+  for week in visa.first..=visa.last { weeks.push(week) }
+  weeks
+}
+
 // A traveler who has no part in this year is gone from the start.
 pub fn Year.first_place(self, who: Traveler) -> Place {
   claim (result == :queue) == (@visa(who) is not none)
