@@ -101,6 +101,6 @@ fn effect(week: Week, who: Traveler, stamp: Stamp) -> Str {
     (none, :admit) => "Comes into town"
     (none, :expel) => if is_in_town { "Leaves for good" } else { "Sent off for good" }
     (none, :delay) if is_in_town => "Stays this week"
-    (none, :delay) => if week.is_last_chance(who) { "Gives up and goes" } else { "Waits this week" }
+    (none, :delay) => if week.is_visa_ending(who) { "Gives up and goes" } else { "Waits this week" }
   }
 }

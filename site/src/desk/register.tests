@@ -26,7 +26,7 @@ table limits_shown(year: Year) -> Str {
   :frozen => "23023322"
 }
 
-// The weeks in which each of Spring's followers may be admitted, in the register's order.
+// The weeks of the visa of each of Spring's followers, in the register's order.
 table visas_shown(year: Year) -> List<Str> {
   :gentle => ["1234", "1234", "2345", "1234", "3456"]
   :early  => ["123", "234", "1", "234", "345", "456"]
@@ -40,8 +40,14 @@ test "each year begins with its own limits and visas" {
   choose(tab, year)
   expect tab.texts(css(".limits b")).join("") == limits_shown(year)
   for i, who in year.cast().filter(who => not who.follows_winter) {
+    visa = visas_shown(year)[i]
     expect weeks_drawn(tab, ".stay-{who.name} .visa").map(week => "{week}").join("")
-      == visas_shown(year)[i]
+      == if year == :frozen { visa.replace("3", "") } else { "{visa}" }
+
+    (first, last) = (Char(visa[0]), Char(visa[visa.size - 1]))
+    dates = if first == last { "week {first} only" } else { "weeks {first} to {last}" }
+    clerk.call(tab, who)
+    expect tab.texts(css(".particulars")) == ["In the queue · Visa for {dates}"]
   }
 }
 

@@ -50,7 +50,7 @@ fn crossing_count(before: Roll, stamps: Map<Traveler, Stamp>) -> Size {
 }
 
 // Having no stamp is the same as being delayed.
-table destination(from: Place, stamp: Stamp, is_last_chance: Bool) -> Place {
+table destination(from: Place, stamp: Stamp, is_visa_ending: Bool) -> Place {
   :gone  | _      | _     => :gone
   _      | :expel | _     => :gone
   :town  | _      | _     => :town
@@ -61,7 +61,7 @@ table destination(from: Place, stamp: Stamp, is_last_chance: Bool) -> Place {
 
 // Where a traveler spends this week, once the gate has opened.
 pub fn Week.place(self, who: Traveler) -> Place {
-  destination(@before.place(who), @stamps.get(who) else :delay, @is_last_chance(who))
+  destination(@before.place(who), @stamps.get(who) else :delay, @is_visa_ending(who))
 }
 
 pub fn Week.after(self) -> Roll { Roll { places: Traveler.all.map(who => @place(who)) } }
@@ -74,8 +74,8 @@ pub fn Week.has_visa(self, who: Traveler) -> Bool {
   @year.visa(who) is some(visa) and visa.first <= @number <= visa.last
 }
 
-pub fn Week.is_last_chance(self, who: Traveler) -> Bool {
-  // For someone in the queue, it's the visa's last week, and they can still be admitted in it.
+pub fn Week.is_visa_ending(self, who: Traveler) -> Bool {
+  // For someone in the queue, it's the visa's last week, and the visa is still good in it.
   claim if @before.place(who) == :queue {
     result == (@year.visa(who) is some(visa) and visa.last == @number)
   }

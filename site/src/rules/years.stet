@@ -85,11 +85,20 @@ pub fn Year.visa(self, who: Traveler) -> Visa? {
   Visa { first, last }
 }
 
-// The weeks in which someone who is still in the queue may be admitted.
+// The weeks in which someone who is still in the queue may be admitted. A visa is no use while the
+// gate is frozen shut.
 pub fn Year.weeks_to_admit(self, who: Traveler) -> List<Int> {
+  claim every week: Int {
+    result.has(week)
+      == (@visa(who) is some(visa) and visa.first <= week <= visa.last and @gate_limit(week) > 0)
+  }
+
   visa = @visa(who) else return []
   var weeks = List<Int>()
-  for week in visa.first..=visa.last { weeks.push(week) }
+  for week in visa.first..=visa.last {
+    if @gate_limit(week) > 0 { weeks.push(week) }
+  }
+
   weeks
 }
 

@@ -9,7 +9,7 @@ pub fn speech(season: Season, who: Traveler) -> Str {
   match season.place(who) {
     :gone => parting(who)
     :town if not who.follows_winter or season.current.number > 3 => settled(who)
-    _ if has_been_delayed or season.current.is_last_chance(who) => second_plea(who)
+    _ if has_been_delayed or season.current.is_visa_ending(who) => second_plea(who)
     else => first_plea(who)
   }
 }
