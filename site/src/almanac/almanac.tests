@@ -60,3 +60,15 @@ test "the stamps are listed in order, and any week can be redone" {
   tab.click("Redo from week 2")
   expect tab.is_visible("Week 2 of 6") and tab.is_visible("2 of 2 crossings")
 }
+
+test "a stamp that replaced another is listed when it was given" {
+  tab = clerk.sit_down()
+  clerk.stamp(tab, :sunshine, "Delay")
+  clerk.stamp(tab, :mud, "Admit")
+  clerk.stamp(tab, :sunshine, "Admit")
+  tab.click("Open the gate")
+  test_tabs.wait(2s)
+  clerk.work(tab, [[], [], [], [], []])
+  tab.click("Read the almanac")
+  expect tab.texts(css(".given .entry")) == ["Admitted Mud", "Admitted Sunshine"]
+}
