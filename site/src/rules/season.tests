@@ -32,6 +32,29 @@ test "a full gate refuses a crossing either way, until a stamp is changed" {
   expect season.current.crossers() == [:snow, :sunshine]
 }
 
+test "a week's stamps are those that still stand, in the order that they were given" (
+  year: Year,
+  steps: List<(Traveler, Stamp?)>,
+) {
+  var season = Season(year), history = List<(Traveler, Stamp?)>()
+  for (who, choice) in steps {
+    match choice {
+      some(stamp) => season.stamp(who, stamp) catch _ { continue }
+      none => season.blot(who)
+    }
+
+    history.push((who, choice))
+  }
+
+  var standing = List<(Traveler, Stamp)>()
+  for i, (who, choice) in history {
+    is_latest = history[i + 1..].all(later => later.0 != who)
+    if is_latest and choice is some(stamp) { standing.push((who, stamp)) }
+  }
+
+  expect season.current.stamps.map((who, stamp) => (who, stamp)) == standing
+}
+
 test "taking a stamp back leaves the others in order" {
   var season = Season(:gentle)
   for who in [Traveler.mud, Traveler.bees, Traveler.frost] { season.stamp(who, :delay) }
