@@ -160,6 +160,9 @@ pub fn Week.stamp(edit self, who: Traveler, stamp: Stamp) {
   claim if succeeds and stamp == :expel { @place(who) == :gone }
 
   if @refusal(who, stamp) is some(refusal) { fail refusal }
+
+  // A stamp that replaces another goes to the end, so that they stay in the order they were given.
+  @stamps.retain((other, _) => other != who)
   @stamps[who] = stamp
   proof one_stamp_changes(@before, old @stamps, @stamps, who)
 }
