@@ -52,6 +52,18 @@ test "the fullest desk and its almanac fit a phone" {
   expect not tab.overflows_horizontally(css("html"))
 }
 
+test "going on to a year that's already finished opens its almanac at the title" {
+  tab = sit_down()
+  choose(tab, :early)
+  work(tab, List.filled(7, []))
+  choose(tab, :gentle)
+  work(tab, List.filled(6, []))
+  tab.click("Read the almanac")
+  tab.click("On to The Year of Early Shoots")
+  expect tab.texts(css(".title-page h2")) == ["The Year of Early Shoots"]
+  expect tab.bounding_box(css(".title-page")).y >= 0.0 and tab.is_focused(css(".title-page"))
+}
+
 test "no muddle of clicks breaks the page" {
   set_time_limit(120s)
   tab = sit_down()
