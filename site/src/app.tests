@@ -1,6 +1,7 @@
+import json
 import test_tabs { css }
 import ./clerk { choose, sit_down, work }
-import ./rules/playing { perfect_plan }
+import ./rules/playing { perfect_plan, play }
 
 with test_tabs
 
@@ -62,6 +63,25 @@ test "going on to a year that's already finished opens its almanac at the title"
   tab.click("On to The Year of Early Shoots")
   expect tab.texts(css(".title-page h2")) == ["The Year of Early Shoots"]
   expect tab.bounding_box(css(".title-page")).y >= 0.0 and tab.is_focused(css(".title-page"))
+}
+
+test "every button that turns the page shows the new one from its top" {
+  set_time_limit(120s)
+  tab = sit_down()
+  tab.resize(360, 740)
+  gentle = json.encode(play(:gentle, List.filled(6, [])))
+  early = json.encode(play(:early, List.filled(7, [])))
+  tab.store(:local, "career", `{"season":` + gentle + `,"shelf":[` + early + `]}`)
+  for button in [
+    "Read the almanac", "Back to the desk", "Read the almanac", "Redo from week 6",
+    "Let the week pass", "Read the almanac", "On to The Year of Early Shoots", "On to The Wet Year",
+  ] {
+    tab.focus(css(".post, .almanac > footer button"))
+    expect tab.bounding_box(css(".masthead")).y < 0.0
+    tab.click(button)
+    test_tabs.wait(2s)
+    if button != "Let the week pass" { expect tab.bounding_box(css(".masthead")).y == 0.0 }
+  }
 }
 
 test "no muddle of clicks breaks the page" {
