@@ -15,7 +15,7 @@ claim before Career.play(_, shown, move) {
 }
 
 task show_the_top {
-  restart on game.is_reading
+  restart on game.is_reading, game.year
 
   Window.scroll_to("top")
 }
@@ -24,7 +24,7 @@ view Page() {
   <div id="top" class="light customs" on.keydown={keys.press(event)}>
     <Masthead/>
     <main>
-      if game.is_reading { <Almanac/> } else { <Desk/> }
+      if game.is_reading { <Almanac key={game.year}/> } else { <Desk/> }
     </main>
     <dialog.ConfirmDialog/>
     <tooltips.Tooltips/>
