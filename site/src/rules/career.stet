@@ -36,6 +36,12 @@ pub fn Career.play(edit self, shown: Season, move: Move) {
 
   claim @season.year() == old @season.year()
 
+  // A past week keeps its stamps, except in a move that the page has to ask about.
+  claim (move is :go_back(number) and shown.has_stamps_after(number))
+    or every week in old @season.past {
+      week.stamps.size == 0 or (@season.past + [@season.current]).has(week)
+    }
+
   if @season != shown { return }
   match move {
     // The desk shows why a stamp would be refused, so a refusal needs no message.
