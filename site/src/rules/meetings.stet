@@ -6,10 +6,6 @@ pub data Meeting { first: Traveler, second: Traveler, chaperone: Traveler? = non
 
 pub fn Meeting.involves(self, who: Traveler) -> Bool { who == @first or who == @second }
 
-pub fn Meeting.other_than(self, who: Traveler) -> Traveler {
-  if who == @first { @second } else { @first }
-}
-
 pub fn Meeting.happens_in(self, roll: Roll) -> Bool {
   claim result
     == (roll.place(@first) == :town and roll.place(@second) == :town and every who: Traveler {
