@@ -18,6 +18,16 @@ Chromium. These commands need Node 22.15 or later.
     stet test           # runs the tests
     stet release        # writes the site to site/dist
 
+## Questions for the owner
+
+- **Should a save that can't be read be rescued?** If one year in it breaks a rule, all four start
+  afresh, and the page doesn't say why. The old text is kept under the key "career.unread". Play
+  can't make such a save, but tightening a visa or a limit in a later release would. The alternative
+  is to keep the other years, and the weeks before the stamp that's refused.
+- **Should a doomed harvest be called lost sooner?** It's called lost once it's spoiled, one of its
+  pair has gone, or too few weeks are left. So if the Lambs are still queuing when the gate freezes,
+  the wool is "waiting" for one more week. The dancers do see such dead ends.
+
 ## The rules, and what's proved
 
 The claims hold for any stamps in any order. Most are in site/src/rules.
@@ -34,6 +44,9 @@ The claims hold for any stamps in any order. Most are in site/src/rules.
   refuses nobody who may cross, and a full one still takes a Delay, a turning away from the queue, or
   a crosser's own stamp again. A refused stamp changes nothing, and the reason that the rules give
   the desk is true. Giving a stamp or taking it back moves nobody, and changes no other stamp.
+- **The desk only offers weeks in which someone can be admitted.** It's proved that these are just the
+  weeks in which an empty gate would take them, so never a frozen one, and that their last call is
+  the last of those weeks.
 - **Outcomes follow from the exact weeks that travelers overlapped.** It's proved that a meeting's
   weeks are just those when both were in town, less any when their chaperone was there too. A harvest
   is good exactly when one meeting was long enough and the other wasn't too long, and nothing else
@@ -44,20 +57,23 @@ The claims hold for any stamps in any order. Most are in site/src/rules.
   weeks, and no other, and never asks you to have prevented one that didn't happen. Each point that
   the score falls short is such a failure. Any weeks that the page puts into words are in order.
 - **A harvest that's called lost stays lost.** That's proved, and so is that a villager's news is a
-  complaint in just the week that their harvest is lost, and that they have none after it.
-- **A year that you leave keeps its stamps.** It's proved that turning to another year changes no
-  year's stamps, that starting one over clears only that one, and that the page does so only after a
-  yes to a question.
+  complaint in just the week that their harvest is first called lost, and that they have none after
+  it. How early that is, and that the letter is delivered, are only tested.
+- **No stamps are torn up without asking.** It's proved that turning to another year changes no year's
+  stamps, and that starting one over clears only that one. The page starts over, or goes back past
+  later stamps, only after a yes to a question, and no other move drops a past week's stamps.
+- **A move changes only the season that you were looking at.** That's proved. If a tab has missed what
+  another one played, its first press just brings it up to date.
 
 ### Where the proofs stop
 
 - They take the tables as given: who comes each year, the visas, the limits, and each harvest's pairs,
   weeks and chaperone (Snow shields Seedlings from Frost, and North Wind dries Mud and Rain).
 - They end at the values that the rules return. That the buttons call the right rule, and that the page
-  draws its answer, is tested. A handler could also replace the season on the desk without asking, and
-  no claim would notice.
-- They're about calls that return, and none says that the page can't panic. The claim that it asks
-  first relies on Stet's experimental model of a page.
+  draws its answer, is tested. Code in game.stet could also replace the whole save with a new game,
+  and no claim would notice.
+- They're about calls that return, and none says that the page can't panic. The claims that it asks
+  first rely on Stet's experimental model of a page.
 
 ## What's only tested
 
@@ -67,14 +83,15 @@ the harvests' terms, and works from each traveler's stay.
 - **The tables.** The tests have a second copy of the visas, limits and harvests, and win all four years.
 - **The almanac.** Drawn seasons are read back until every harvest of every year has been seen gathered,
   missed and, where it can be, spoiled. Each time the score, pair, blame and weeks are checked, in the
-  words and in the chart. Its stories and pictures are only sampled.
+  words and in the chart. Its stories and pictures are only sampled. The order of a week's stamps is
+  checked on drawn runs of stamping.
 - **The desk.** The register, everyone's place and the complaints are read back for drawn seasons in all
   four years. The other letters, the pleas and the list of harvests are only sampled.
 - **The dancers' advice.** A plain search lists every way to win each year. The dancers' search agrees
   with it on every choice of crossers, at every point along those ways. "It went wrong in week N" is
-  compared with it on drawn seasons. The search isn't proved, but two things that it relies on are: a
-  lost harvest stays lost, and the same play gathers the same harvests in any two seasons that it
-  treats as one.
+  compared with it on drawn seasons, and so is doing just what they say in that week. The search isn't
+  proved, but two things that it relies on are: a lost harvest stays lost, and the same play gathers
+  the same harvests in any two seasons that it treats as one.
 - **Saving.** A save holds only stamps, which are played again through the rules when it's loaded. So a
   save is checked at run time, and one that breaks a rule begins a new game.
 
@@ -83,6 +100,8 @@ the harvests' terms, and works from each traveler's stay.
 - Winter's followers begin in town. Spring's begin in the queue, with a visa for certain weeks, and
   give up and go when it runs out. Anyone who isn't stamped is delayed.
 - Leaving the queue without coming in isn't a crossing.
+- A stamp that replaces another counts as given last.
+- The dancers give one way to win, and ask you to change any stamp that differs from it, even a good one.
 - Everyone crosses at once, so two who pass in the gateway don't meet.
 - Only the season's weeks count. Those who are left in town get a line in the almanac, but change no
   harvest afterward.
