@@ -1,5 +1,5 @@
-import test_tabs { css }
-import ../clerk { choose, load, sit_down, work }
+import test_tabs { BrowserTab, css }
+import ../clerk { choose, load, sit_down, stamp, work }
 import ../rules/plain { begins_with, stays_in, winning_plans }
 import ../rules/playing { drawn_season }
 import ../rules/travelers { Stamp }
@@ -48,17 +48,66 @@ test "back in the week that went wrong, the dancers say to change the stamp that
   ]
 }
 
+fn ask(tab: BrowserTab) -> Text {
+  tab.click("Ask the dancers")
+  words = tab.texts(css(".counsel p"))[0]
+  tab.click("Shut the window")
+  words
+}
+
+fn hopeful(words: Str) -> Text { "“{words} You can still save every harvest. Hoo!”" }
+
+test "the dancers let good stamps stand" {
+  tab = sit_down()
+  stamp(tab, :sunshine, "Admit")
+  expect ask(tab) == "“Those stamps will do. Open the gate! You can still save every harvest. Hoo!”"
+  stamp(tab, :mud, "Admit")
+  expect ask(tab) == hopeful("Those stamps will do. Open the gate!")
+}
+
+test "the dancers count a Delay as no stamp" {
+  tab = sit_down()
+  stamp(tab, :sunshine, "Delay")
+  expect ask(tab) == hopeful("Stamp nothing this week, and leave the stamping to us!")
+}
+
+test "the dancers name only the stamp that's still to give" {
+  tab = sit_down()
+  stamp(tab, :mud, "Admit")
+  expect ask(tab) == hopeful("In with Sunshine, and leave the rest be!")
+  tab.click("Take back the stamp on Mud")
+  work(tab, [[:sunshine]])
+  stamp(tab, :seedlings, "Admit")
+  expect ask(tab) == hopeful("In with Mud, and leave the rest be!")
+}
+
+test "the dancers name only the stamp that has to change" {
+  tab = sit_down()
+  nothing_else = "Stamp nothing else this week, and leave the stamping to us!"
+  stamp(tab, :sunshine, "Admit")
+  stamp(tab, :blossom, "Admit")
+  expect ask(tab) == hopeful("Delay Blossom after all! {nothing_else}")
+  tab.click("Take back the stamp on Sunshine")
+  stamp(tab, :mud, "Admit")
+  expect ask(tab) == hopeful("Delay Blossom after all! In with Sunshine, and leave the rest be!")
+  tab.click("Take back the stamp on Mud")
+  tab.click("Take back the stamp on Blossom")
+  stamp(tab, :sunshine, "Admit")
+  stamp(tab, :bees, "Expel")
+  expect ask(tab) == hopeful("Delay Bees after all! {nothing_else}")
+}
+
 // Gives just the stamps that the words ask for, in their order, and leaves any others as they are.
 fn obey(edit season: Season, words: Str) {
   for sentence in words.split('!') {
-    for (verb, stamp) in [
+    for (verb, order) in [
       ("Delay", Stamp.delay),
       ("Out with", Stamp.expel),
       ("In with", Stamp.admit),
     ] {
       if not sentence.contains(verb) { continue }
       for who in Traveler.all {
-        if sentence.contains(who.title) { season.stamp(who, stamp) }
+        if sentence.contains(who.title) { season.stamp(who, order) }
       }
     }
   }
