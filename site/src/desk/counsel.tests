@@ -1,8 +1,10 @@
+import random
 import test_tabs { BrowserTab, css }
 import ../clerk { choose, load, sit_down, stamp, work }
-import ../rules/plain { begins_with, stays_in, winning_plans }
-import ../rules/playing { drawn_season }
+import ../rules/plain { Stay, begins_with, crossers_by_week, not_yet, stays_in, winning_plans }
+import ../rules/playing { drawn_season, play }
 import ../rules/travelers { Stamp }
+import ../rules/week { Week }
 import ../rules/years { Year }
 
 with test_tabs
@@ -97,8 +99,9 @@ test "the dancers name only the stamp that has to change" {
   expect ask(tab) == hopeful("Delay Bees after all! {nothing_else}")
 }
 
-// Gives just the stamps that the words ask for, in their order, and leaves any others as they are.
-fn obey(edit season: Season, words: Str) {
+// The stamps that the words ask for, in their order.
+fn orders_in(words: Str) -> List<(Traveler, Stamp)> {
+  var found = List<(Traveler, Stamp)>()
   for sentence in words.split('!') {
     for (verb, order) in [
       ("Delay", Stamp.delay),
@@ -107,10 +110,17 @@ fn obey(edit season: Season, words: Str) {
     ] {
       if not sentence.contains(verb) { continue }
       for who in Traveler.all {
-        if sentence.contains(who.title) { season.stamp(who, order) }
+        if sentence.contains(who.title) { found.push((who, order)) }
       }
     }
   }
+
+  found
+}
+
+// Gives just those stamps, and leaves any others as they are.
+fn obey(edit season: Season, words: Str) {
+  for (who, order) in orders_in(words) { season.stamp(who, order) }
 }
 
 test "a clerk who does just what the dancers say can still win, whatever was stamped first" {
@@ -134,4 +144,71 @@ test "a clerk who does just what the dancers say can still win, whatever was sta
   }
 
   expect rescues >= 8
+}
+
+// Follows a winning plan to a drawn week, and there gives some of its stamps and some by chance.
+fn half_stamped(year: Year, plans: [List<Stay>], seed: Int) -> Season {
+  var rng = random.new(seed)
+  weeks = crossers_by_week(year, plans[rng.below(plans.size)])
+  var season = play(year, weeks[..rng.below(weeks.size)])
+  for who in weeks[season.past.size] {
+    if rng.below(3) > 0 {
+      season.stamp(who, if season.place(who) == :town { :expel } else { :admit })
+    }
+  }
+
+  for _ in 0..rng.below(6) {
+    season.stamp(year.cast()[rng.below(year.cast().size)], Stamp.all[rng.below(3)]) catch _ {
+      continue
+    }
+  }
+
+  season
+}
+
+// How many of the clerk's Admits and Expels a plan changes in this week, and how many cross in it.
+fn cost_of(plan: [Stay], week: Week) -> (Int, Int) {
+  changes = week.stamps.count((who, given) => match given {
+    :admit => plan[Int(who)].came != week.number
+    :expel => plan[Int(who)].left != week.number and plan[Int(who)].came != not_yet
+    :delay => false
+  })
+
+  (changes, plan.count(stay => stay.came == week.number or stay.left == week.number))
+}
+
+test "the dancers ask for no more than winning needs, whatever has been stamped" {
+  set_time_limit(120s)
+  year = each(Year.all)
+  plans = winning_plans(year)
+  tab = sit_down()
+  var changes_seen = Set<Int>(), approvals = 0
+  for seed in 0..50 {
+    var season = half_stamped(year, plans, seed)
+    (asked, stays) = (copy season.current, stays_in(season))
+    load(tab, season)
+    words = ask(tab)
+
+    // Everyone who is named has a stamp to be given or changed, and is named once.
+    told = orders_in(words)
+    expect told.size == Traveler.all.count(who => words.contains(who.title))
+    for (who, order) in told { expect (asked.stamps.get(who) else :delay) != order }
+    is_approved = told.is_empty() and not asked.crossers().is_empty()
+    expect (words == hopeful("Those stamps will do. Open the gate!")) == is_approved
+
+    obey(edit season, words)
+    changes: Int = asked.stamps.count(
+      (who, given) => given != :delay and season.current.stamps.get(who) != given
+    )
+    costs = plans
+      .filter(plan => begins_with(plan, stays, asked.number - 1))
+      .map(plan => cost_of(plan, asked))
+    expect costs.min() == (changes, Int(season.current.crossers().size))
+    season.open_gate()
+    expect plans.any(plan => begins_with(plan, stays_in(season), asked.number))
+    changes_seen.add(changes)
+    approvals += Int(is_approved)
+  }
+
+  expect approvals > 0 and [0, 1, 2].all(count => changes_seen.has(count))
 }

@@ -163,6 +163,13 @@ fn fits_gate(year: Year, plan: [Stay], week: Int) -> Bool {
     or plan.count(stay => stay.came == week or stay.left == week) <= year.gate_limit(week)
 }
 
+pub fn crossers_by_week(year: Year, plan: [Stay]) -> List<List<Traveler>> {
+  List.filled_by(
+    year.week_count(),
+    i => Traveler.all.filter(who => plan[Int(who)].came == i + 1 or plan[Int(who)].left == i + 1),
+  )
+}
+
 // Whether a plan has had just the crossings that these stays have, in the weeks up to the last.
 pub fn begins_with(plan: [Stay], stays: [Stay], last: Int) -> Bool {
   for i, stay in stays {
@@ -203,11 +210,7 @@ test "every plan that the plain search finds wins the game" {
   plans = winning_plans(year)
   expect plans.size == [156, 68, 14, 7][Int(year)]
   for plan in plans {
-    weeks = List.filled_by(
-      year.week_count(),
-      i => Traveler.all.filter(who => plan[Int(who)].came == i + 1 or plan[Int(who)].left == i + 1),
-    )
-    season = play(year, weeks)
+    season = play(year, crossers_by_week(year, plan))
     expect harvests.gathered(year, season.rolls()) == harvests_of(year)
     expect plans.count(other => begins_with(other, stays_in(season), year.week_count())) == 1
   }
