@@ -89,9 +89,11 @@ the harvests' terms, and works from each traveler's stay.
   four years. The other letters, the pleas and the list of harvests are only sampled.
 - **The dancers' advice.** A plain search lists every way to win each year. The dancers' search agrees
   with it on every choice of crossers, at every point along those ways. "It went wrong in week N" is
-  compared with it on drawn seasons, and so is doing just what they say in that week. The search isn't
-  proved, but two things that it relies on are: a lost harvest stays lost, and the same play gathers
-  the same harvests in any two seasons that it treats as one.
+  compared with it on drawn seasons, and so is doing just what they say in that week. On drawn
+  half-stamped weeks, obeying their words has to win, with as few changes and then as few crossers as
+  any of those ways. The search isn't proved, but three things that it relies on are: a lost harvest
+  stays lost, some harvest needs each traveler in the queue, and the same play gathers the same
+  harvests in any two seasons that it treats as one.
 - **Saving.** A save holds only stamps, which are played again through the rules when it's loaded. So a
   save is checked at run time, and one that breaks a rule begins a new game.
 
@@ -101,7 +103,9 @@ the harvests' terms, and works from each traveler's stay.
   give up and go when it runs out. Anyone who isn't stamped is delayed.
 - Leaving the queue without coming in isn't a crossing.
 - A stamp that replaces another counts as given last.
-- The dancers give one way to win, and ask you to change any stamp that differs from it, even a good one.
+- The dancers advise a winning week that changes the fewest of your Admits and Expels, and among those
+  one with the fewest crossers. A Delay counts as no stamp. They name only those whose stamp you still
+  have to give or change, and if you've stamped a crosser and nothing is left to do, they say so.
 - Everyone crosses at once, so two who pass in the gateway don't meet.
 - Only the season's weeks count. Those who are left in town get a line in the almanac, but change no
   harvest afterward.

@@ -41,14 +41,19 @@ pub view Counsel(on.close) {
 // The Delays come first, since they replace the wrong stamps and so make room at the gate.
 fn orders(season: Season, crossers: [Traveler]) -> Text {
   delayed = phrases.names(wrongly_stamped(season, crossers))
+  unstamped = crossers.filter(who => not season.current.crosses(who))
+  if delayed.is_empty() and unstamped.is_empty() and not crossers.is_empty() {
+    return "Those stamps will do. Open the gate!"
+  }
+
   (amends, other) = if delayed.is_empty() {
     ("", "")
   } else {
     ("Delay {delayed} after all! ", " else")
   }
 
-  leaving = phrases.names(crossers.filter(who => season.place(who) == :town))
-  coming = phrases.names(crossers.filter(who => season.place(who) == :queue))
+  leaving = phrases.names(unstamped.filter(who => season.place(who) == :town))
+  coming = phrases.names(unstamped.filter(who => season.place(who) == :queue))
   amends + match (leaving.is_empty(), coming.is_empty()) {
     (true, true) => "Stamp nothing{other} this week, and leave the stamping to us!"
     (true, false) => "In with {coming}, and leave the rest be!"

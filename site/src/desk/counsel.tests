@@ -35,7 +35,7 @@ test "in a later year, the dancers name the week that went wrong and then put it
     == ["“You can’t save them all from here. It went wrong in week 4. Hah.”"]
   tab.click("Go back to week 4")
   tab.click("Ask the dancers")
-  expect tab.has_text(css(".counsel"), "Out with Lambs! In with Mud!")
+  expect tab.has_text(css(".counsel"), "Out with Lambs, and leave the rest be!")
 }
 
 test "back in the week that went wrong, the dancers say to change the stamp that did it" {
@@ -157,7 +157,7 @@ fn half_stamped(year: Year, plans: [List<Stay>], seed: Int) -> Season {
     }
   }
 
-  for _ in 0..rng.below(6) {
+  for _ in 0..rng.below(10) {
     season.stamp(year.cast()[rng.below(year.cast().size)], Stamp.all[rng.below(3)]) catch _ {
       continue
     }

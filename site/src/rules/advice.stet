@@ -4,20 +4,22 @@ import ./meetings { Meeting }
 import ./outlook { outlook_for }
 import ./season { Season }
 import ./travelers { Place, Roll, Traveler }
+import ./week { Week }
+import ./years { Year }
 
 pub type Advice = send_through(List<Traveler>) | go_back(week: Int)
 
 // All that the rest of a season depends on: where everyone is, and how long each pair has had.
 data Position { week: Int, places: List<Place>, tallies: List<(Int, Int)> }
 
-// Says who should cross this week for every harvest to be saved, whatever has been stamped so far.
-// If it's too late for that, it gives the latest week in which it wasn't.
+// Says who should cross this week for every harvest to be saved, keeping as many of the clerk's
+// stamps as it can. If it's too late for that, it gives the latest week in which it wasn't.
 pub fn advise(season: Season) -> Advice {
   var dead_ends = Set<Position>(), earlier = copy season
-  if way_on(unstamped(season), edit dead_ends) is some(crossers) { return :send_through(crossers) }
+  if way_on(season, edit dead_ends) is some(crossers) { return :send_through(crossers) }
   for number in reverse 2..=season.past.size {
     earlier.go_back(number)
-    if way_on(unstamped(copy earlier), edit dead_ends) is not none { return :go_back(number) }
+    if way_on(earlier, edit dead_ends) is not none { return :go_back(number) }
   }
 
   :go_back(1)
@@ -53,15 +55,23 @@ fn way_on(season: Season, edit dead_ends: Set<Position>) -> List<Traveler>? {
   none
 }
 
-// Every choice of crossers that the gate accepts this week, with the smallest first.
+// Every choice of crossers that the gate accepts this week. Those that change the fewest of the
+// clerk's stamps come first, and among them the smallest.
 fn stampings(season: Season) -> List<Season> {
-  var found: List<Season> = [season]
+  var found: List<Season> = [unstamped(season)]
   for who in Traveler.all {
     more = found.filter_map(stamped => with_crosser(stamped, who))
     found.append(more)
   }
 
-  found.sorted_by(stamped => stamped.current.stamps.size)
+  found.sorted_by(
+    stamped => (changes(season.current, stamped.current), stamped.current.stamps.size)
+  )
+}
+
+// A Delay counts as no stamp.
+fn changes(given: Week, advised: Week) -> Size {
+  given.stamps.count((who, stamp) => stamp != :delay and advised.stamps.get(who) != stamp)
 }
 
 fn with_crosser(take season: Season, who: Traveler) -> Season? {
@@ -83,6 +93,17 @@ fn position_of(season: Season) -> Position {
   })
 
   Position { week: season.current.number, places: season.current.before.places, tallies }
+}
+
+// The search is right never to keep a stamp that turns someone away from the queue, since a harvest
+// needs each of them in town.
+pub proof fn whole_queue_is_needed(year: Year, who: Traveler) {
+  require year.first_place(who) == :queue
+  claim any harvest: Harvest {
+    at_stake(year).has(harvest)
+      and harvest.need().meeting.involves(who)
+      and harvest.need().at_least > 0
+  }
 }
 
 // The search is right to treat two seasons in one position as the same. They have the same week on

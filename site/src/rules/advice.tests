@@ -1,6 +1,5 @@
 import ./plain { Stay, begins_with, stays_in, winning_plans }
 import ./playing { drawn_season, play }
-import ./years { Year }
 
 test "following the advice saves every harvest" {
   set_time_limit(120s)
@@ -24,7 +23,7 @@ test "a dead end is seen before any harvest is lost" {
   expect advise(play(:gentle, [[], []])) == :go_back(2)
 }
 
-test "a stamp that's still wet doesn't change the advice" {
+test "a wet stamp that can't be kept doesn't change the advice" {
   var season = play(:gentle, [])
   season.stamp(:frost, :expel)
   expect advise(season) == advise(play(:gentle, []))
