@@ -1,7 +1,13 @@
 import json
+import random
 import test_tabs { BrowserTab, css }
 import ./clerk { choose, save_of, sit_down, stamp, work }
-import ./rules/playing { perfect_plan, play }
+import ./rules/career { Career }
+import ./rules/playing { drawn_season, perfect_plan, play, reopened }
+import ./rules/season { Season, StampBook }
+import ./rules/travelers { Stamp, Traveler }
+import ./rules/week { Refusal, Week }
+import ./rules/years { Year }
 
 with test_tabs
 
@@ -78,4 +84,81 @@ test "there's no notice for a sound save, or for none at all" {
   work(tab, [[:sunshine]])
   tab.reload()
   expect tab.is_visible("Week 2 of 6") and notices(tab).is_empty()
+}
+
+// Each stamp that a week would refuse for this reason, beside those that it has.
+fn refused_in(week: Week, reason: Refusal) -> List<(Traveler, Stamp)> {
+  Traveler.all
+    .flat_map(who => Stamp.all.map(order => (who, order)))
+    .filter(((who, order)) => not week.stamps.has(who) and week.refusal(who, order) == reason)
+}
+
+// Slips refused stamps into up to two drawn weeks of a season's save, and says which week is first.
+fn damage(season: Season, reason: Refusal, edit rng: random.Rng) -> (StampBook, Int?) {
+  var book = season.stand_in(), first: Int? = none
+  weeks = (season.past + [season.current]).filter(week => not refused_in(week, reason).is_empty())
+  for _ in 0..min(rng.below(3), weeks.size) {
+    week = weeks[rng.below(weeks.size)]
+    refused = refused_in(week, reason)
+    var stamps = week.stamps.map((who, order) => (who, order))
+    stamps.insert(rng.below(stamps.size + 1), refused[rng.below(refused.size)])
+    edit page = if week.number <= book.past.size {
+      book.past[week.number - 1]
+    } else {
+      book.current
+    }
+
+    page = Map.of(stamps, entry => entry)
+    first = min(week.number, first else week.number)
+  }
+
+  (book, first)
+}
+
+test "each year of a drawn save keeps just the weeks before its first refused stamp, and is named" {
+  set_time_limit(120s)
+  reason = each(Refusal.all)
+  tab = sit_down()
+  var years_cut = Set<Year>()
+  for seed in 0..16 {
+    var rng = random.new(seed)
+    var books = List<StampBook>()
+    var expected = List<Season>()
+    var news = List<Text>()
+    for year in Year.all {
+      var season = drawn_season(year, seed)
+      if reason != :season_over { season.go_back(2 + rng.below(10)) }
+      (book, first) = damage(season, reason, edit rng)
+      books.push(book)
+      expected.push(if first is some(number) { reopened(season, number) } else { season })
+      number = first else continue
+      years_cut.add(year)
+      news.push(
+        if number > year.week_count() {
+          "{year.title} keeps every week, and loses the stamps after week {number - 1}."
+        } else {
+          "{year.title} reopens at week {number}."
+        }
+      )
+    }
+
+    on_desk = books.remove(seed % 4)
+    rng.shuffle(edit books)
+    text = `{"season":` + json.encode(on_desk) + `,"shelf":` + json.encode(books) + "}"
+    tab.store(:local, "career", text)
+    tab.reload()
+    expect tab.is_visible("Year {seed % 4 + 1} of 4")
+    expect notices(tab) == if news.is_empty() { [] } else { [refusal_notice(news.join(" "))] }
+
+    // Turning to another year saves them all.
+    choose(tab, Year.all[(seed + 1) % 4])
+    career = json.decode<Career>(tab.stored(:local, "career") else "")
+    expect Year.all.map(year => json.encode(career.season_of(year)))
+      == expected.map(season => json.encode(season))
+    expect tab.stored_keys(:local).any(key => tab.stored(:local, key) == text)
+      == not news.is_empty()
+    for key in tab.stored_keys(:local) { tab.store(:local, key, none) }
+  }
+
+  expect years_cut.size == 4
 }

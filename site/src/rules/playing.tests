@@ -57,6 +57,13 @@ pub fn drawn_season(year: Year, seed: Int) -> Season {
   season
 }
 
+// The season with no stamps from this week on.
+pub fn reopened(take season: Season, number: Int) -> Season {
+  season.go_back(number)
+  for who in Traveler.all { season.blot(who) }
+  season
+}
+
 // One way to bring in every harvest. These were found by a separate search, outside this program.
 pub table perfect_plan(year: Year) -> List<List<Traveler>> {
   :gentle => [[:sunshine], [:mud], [:frost, :snow], [:blossom, :seedlings], [:evenings, :bees], []]
