@@ -1,6 +1,6 @@
 // The season on the desk, and those of other years that have been put aside.
 import json { Json }
-import ./season { Season }
+import ./season { Season, StampBook }
 import ./travelers { Stamp, Traveler }
 import ./years { Year }
 
@@ -75,4 +75,25 @@ pub fn Career.start_over(edit self, year: Year) {
 
   @turn_to(year)
   @season = Season(year)
+}
+
+// A saved Career, before its stamps have been put to the rules.
+pub data CareerBook is Json { season: StampBook, shelf: List<StampBook> = [] }
+
+// An edited save may have two copies of a year, and as in a Career the first one counts.
+fn CareerBook.book_of(self, year: Year) -> StampBook {
+  if @season.year == year { return @season }
+  @shelf.first_where(book => book.year == year) else StampBook { year, past: [], current: Map() }
+}
+
+fn CareerBook.is_cut_short(self, year: Year) -> Bool { not @book_of(year).replay().1 }
+
+// Keeps what the rules allow of each year, and lists the years that were cut short.
+pub fn CareerBook.rescue(self) -> (Career, List<Year>) {
+  claim result.0.season.year() == @season.year
+  claim every year: Year { result.0.season_of(year) == @book_of(year).replay().0 }
+  claim every year: Year { result.1.has(year) == @is_cut_short(year) }
+
+  career = Career { season: @season.replay().0, shelf: @shelf.map(book => book.replay().0) }
+  (career, Year.all.filter(year => @is_cut_short(year)))
 }

@@ -102,7 +102,7 @@ pub fn Season.open_gate(edit self) {
   claim if old @is_over() {
     identical(self, old self)
   } else {
-    @past == old @past + [old @current]
+    identical(@past, old @past + [old @current])
       and every who: Traveler { @place(who) == old @current.place(who) }
   }
 
@@ -206,17 +206,52 @@ pub Season is StandIn {
   }
 
   fn from_stand_in(take book: StampBook) -> Season? {
-    replay(book) catch _ { none }
+    (season, is_whole) = book.replay()
+    if is_whole { season } else { none }
   }
 }
 
-fn replay(book: StampBook) -> Season {
-  var season = Season(book.year)
-  for stamps in book.past {
-    for who, stamp in stamps { season.stamp(who, stamp) }
-    season.open_gate()
+// Plays the stamps again, and says whether they were all taken. If one is refused, the season stops
+// at that stamp's week, with no stamps in it.
+pub fn StampBook.replay(self) -> (Season, Bool) {
+  spec weeks = @past + [@current]
+  spec season = result.0
+  spec kept = season.past.size
+
+  claim season.year() == @year and kept <= @past.size
+  claim every i, week in season.past { week.stamps == weeks[i] }
+
+  // A book that's called whole has lost no week of the season, and no stamp.
+  claim if result.1 {
+    kept == min(@past.size, @year.week_count())
+      and season.current.stamps == weeks[kept]
+      and every later in kept + 1..weeks.size { weeks[later].size == 0 }
   }
 
-  for who, stamp in book.current { season.stamp(who, stamp) }
-  season
+  // Any other stops only at stamps that break a rule.
+  claim if not result.1 {
+    season.current.stamps.size == 0
+      and if season.is_over() {
+        any later in kept..weeks.size { weeks[later].size > 0 }
+      } else {
+        not season.current.allows(weeks[kept])
+      }
+  }
+
+  var played = Season(@year)
+  for done, stamps in @past {
+    invariant played.year() == @year and played.current.stamps.size == 0
+    invariant played.past.size == min(done, @year.week_count())
+
+    // Each week so far has been played as it was written, or is an empty one after the season's
+    // end.
+    invariant every i, week in played.past { week.stamps == @past[i] }
+    invariant every later in played.past.size..done { @past[later].size == 0 }
+
+    played.current = played.current.with_stamps(stamps) else return (played, false)
+    played.open_gate()
+  }
+
+  played.current = played.current.with_stamps(@current) else return (played, false)
+  (played, true)
 }

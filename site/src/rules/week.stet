@@ -167,6 +167,39 @@ pub fn Week.stamp(edit self, who: Traveler, stamp: Stamp) {
   proof one_stamp_changes(@before, old @stamps, @stamps, who)
 }
 
+// The same week with just these stamps, or none if one of them is refused.
+pub fn Week.with_stamps(self, stamps: Map<Traveler, Stamp>) -> Week? {
+  claim (result is none) == not @allows(stamps)
+  claim if result is some(week) {
+    week.year == @year
+      and week.number == @number
+      and week.before == @before
+      and week.stamps == stamps
+  }
+
+  var week = Week(@year, @number, @before)
+  for who, stamp in stamps {
+    invariant week.year == @year and week.number == @number and week.before == @before
+    invariant every other: Traveler {
+      week.stamps.get(other) == if _rest.has(other) { none } else { stamps.get(other) }
+    }
+
+    proof part_needs_less_room(@before, week.stamps, stamps, who)
+    week.stamp(who, stamp) catch _ { return none }
+  }
+
+  week
+}
+
+// Whether these stamps, taken together, keep every rule of this week.
+pub spec fn Week.allows(self, stamps: Map<Traveler, Stamp>) -> Bool {
+  crossing_count(@before, stamps) <= @limit() and every who, stamp in stamps {
+    @number <= @year.week_count()
+      and @before.place(who) != :gone
+      and (stamp != :admit or (@before.place(who) == :queue and @has_visa(who)))
+  }
+}
+
 pub fn Week.blot(edit self, who: Traveler) {
   claim not @stamps.has(who)
   claim every other: Traveler { other == who or @place(other) == old @place(other) }
@@ -210,5 +243,24 @@ proof fn one_stamp_changes(
     Int(who),
     other => needs_gate(roll.place(other), a.get(other)),
     other => needs_gate(roll.place(other), b.get(other)),
+  )
+}
+
+proof fn part_needs_less_room(
+  roll: Roll,
+  part: Map<Traveler, Stamp>,
+  whole: Map<Traveler, Stamp>,
+  who: Traveler,
+) {
+  require not part.has(who)
+  require every other: Traveler { not part.has(other) or part.get(other) == whole.get(other) }
+  claim crossing_count(roll, part) + Int(needs_gate(roll.place(who), whole.get(who)))
+    <= crossing_count(roll, whole)
+
+  count_differs_at(
+    Traveler.all,
+    Int(who),
+    other => other != who and needs_gate(roll.place(other), whole.get(other)),
+    other => needs_gate(roll.place(other), whole.get(other)),
   )
 }
