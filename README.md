@@ -20,10 +20,6 @@ Chromium. These commands need Node 22.15 or later.
 
 ## Questions for the owner
 
-- **Should a save that can't be read be rescued?** If one year in it breaks a rule, all four start
-  afresh, and the page doesn't say why. The old text is kept under the key "career.unread". Play
-  can't make such a save, but tightening a visa or a limit in a later release would. The alternative
-  is to keep the other years, and the weeks before the stamp that's refused.
 - **Should a doomed harvest be called lost sooner?** It's called lost once it's spoiled, one of its
   pair has gone, or too few weeks are left. So if the Lambs are still queuing when the gate freezes,
   the wool is "waiting" for one more week. The dancers do see such dead ends.
@@ -64,6 +60,11 @@ The claims hold for any stamps in any order. Most are in site/src/rules.
   later stamps, only after a yes to a question, and no other move drops a past week's stamps.
 - **A move changes only the season that you were looking at.** That's proved. If a tab has missed what
   another one played, its first press just brings it up to date.
+- **A damaged save loses only what it must.** A save holds only stamps, which are played again through
+  the rules, so no season that's loaded can break one. It's proved that a rescue keeps each year's
+  weeks as they were written, up to the first whose stamps break a rule, and reopens that week with no
+  stamps. The same year stays on the desk, and a year is listed as cut short just when it has lost a
+  stamp. Reading the text, and turning that list into a notice, are only tested.
 
 ### Where the proofs stop
 
@@ -94,8 +95,9 @@ the harvests' terms, and works from each traveler's stay.
   any of those ways. The search isn't proved, but three things that it relies on are: a lost harvest
   stays lost, some harvest needs each traveler in the queue, and the same play gathers the same
   harvests in any two seasons that it treats as one.
-- **Saving.** A save holds only stamps, which are played again through the rules when it's loaded. So a
-  save is checked at run time, and one that breaks a rule begins a new game.
+- **Saving.** Drawn saves, with stamps that are refused for each reason, are opened in the page. The
+  notice, each year's stamps and the copy of the old text are read back. Full storage, a second tab and
+  text that isn't a save are only sampled.
 
 ## Where the brief was silent
 
@@ -106,15 +108,24 @@ the harvests' terms, and works from each traveler's stay.
 - The dancers advise a winning week that changes the fewest of your Admits and Expels, and among those
   one with the fewest crossers. A Delay counts as no stamp. They name only those whose stamp you still
   have to give or change, and if you've stamped a crosser and nothing is left to do, they say so.
+- A notice names each year of a save that was cut short, and the week where it reopens. If the refused
+  stamps come after a year's last week, it says that they alone are lost. Text that isn't in a save's
+  form, such as one with an unknown name, begins a new game with a notice, though a tab that already
+  has a game open keeps that one. A notice stays until it's dismissed, and a reload brings it back
+  only until your next move is saved.
+- Before a damaged save is written over, its text is copied to the key "career.unread", or
+  "career.unread.2" for a second one. If there's no room for the copy, nothing is saved.
+- If an edited save has two copies of a year, only the first counts.
 - Everyone crosses at once, so two who pass in the gateway don't meet.
 - Only the season's weeks count. Those who are left in town get a line in the almanac, but change no
   harvest afterward.
 
 ## The code
 
-In site/src, rules/ has the rules, game.stet the state, desk/ and almanac/ the two screens, art/ the
-drawings and words/ the writing.
+In site/src, rules/ has the rules, game.stet the state, save.stet the saving, desk/ and almanac/ the
+two screens, art/ the drawings and words/ the writing.
 
-The page uses Stet's look, data_table, tabs, dialog, tooltips, shortcuts and icons. It leaves out
-extra/undo, since a season already holds its past weeks and they have to outlast a reload, and
-toasts, since letters should stay to be read again. The register is a chart, so it isn't a data_table.
+The page uses Stet's look, data_table, tabs, dialog, toasts, tooltips, shortcuts and icons. It leaves
+out extra/undo, since a season already holds its past weeks and they have to outlast a reload. Letters
+aren't toasts, since they should stay to be read again. The register is a chart, so it isn't a
+data_table.

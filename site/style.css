@@ -53,6 +53,7 @@ h1, h2, h3, h4, p { margin: 0 }
 
 dialog { background: var(--paper); color: var(--ink) }
 :is(dialog, .almanac) button:not([class]) { border: 1px solid var(--rule); background: var(--old-paper) }
+.toast { border: 2px solid var(--red); background: var(--gold); color: var(--ink); box-shadow: var(--lifted) }
 
 /* These are the buttons that sit straight on the wood. */
 :is(.masthead, .levers, .stamps) button:not(.plain, .brass) { border: 1px solid #8a6f55; background: none; box-shadow: none; color: var(--paper) }
@@ -69,6 +70,8 @@ button.brass:hover { background: #ffdb82 }
 
 @media (max-width: 900px) {
   :root { --margin: .6rem; scroll-padding-bottom: 10rem }
+  /* The gate's bar is at the bottom here, and a notice mustn't cover it. */
+  .toasts { --toasts-inset: 4.6rem 1rem auto auto }
   .desk { grid-template-columns: minmax(0, 1fr); grid-template-areas: "papers" "post" "harvests" "register"; grid-template-rows: none; padding-bottom: 10rem }
 }
 

@@ -1,4 +1,5 @@
 import widgets/dialog
+import widgets/toasts
 import widgets/tooltips
 import ./almanac/almanac { Almanac }
 import ./desk/desk { Desk }
@@ -27,6 +28,7 @@ view Page() {
       if game.is_reading { <Almanac key={game.year}/> } else { <Desk/> }
     </main>
     <dialog.ConfirmDialog/>
+    <toasts.ToastList/>
     <tooltips.Tooltips/>
   </div>
 }

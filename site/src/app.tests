@@ -21,11 +21,11 @@ test "the keys stamp nothing while the regulations are open" {
   expect tab.is_visible("0 of 2 crossings")
 }
 
-test "a damaged save begins a new game" {
+test "a save whose first stamp is refused reopens its year at week 1" {
   tab = sit_down()
   tab.store(:local, "career", `{"season":{"year":"wet","past":[[["bees","admit"]]],"current":[]}}`)
   tab.reload()
-  expect tab.is_visible("Week 1 of 6")
+  expect tab.is_visible("Week 1 of 8")
 }
 
 test "a save from the first release still loads" {

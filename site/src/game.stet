@@ -1,18 +1,17 @@
 // The page's state, and everything that the clerk can do to it.
-import storage
 import widgets/dialog
-import ./rules/career { Career, Move }
+import ./rules/career { Move }
 import ./rules/years { Year }
 import ./rules/travelers { Stamp, Traveler }
+import ./save
 
 // The gate stands open this long, so a double click can't spend two weeks.
 const crossing_time = 1200ms
 
-live saved = storage.slot("career", Career())
 var called = Traveler.sunshine
 var wants_almanac = false
 
-pub live career = @saved.value
+pub live career = save.career
 pub live season = @career.season
 pub live year = @season.year()
 pub live week = @season.current
@@ -31,7 +30,7 @@ pub fn call_next() {
 
 fn make(move: Move) {
   shown = @season
-  @saved.change(it => it.play(shown, move))
+  save.change(it => it.play(shown, move))
 }
 
 pub fn stamp(choice: Stamp) { make(:stamp(@at_desk, choice)) }
@@ -61,10 +60,10 @@ pub action go_back(number: Int) {
 
   shown = @season
   if shown.has_stamps_after(number) and not await may_tear_up("after week {number}") { return }
-  @saved.change(it => it.play(shown, :go_back(number)))
+  save.change(it => it.play(shown, :go_back(number)))
 }
 
-pub fn turn_to(chosen: Year) { @saved.change(it => it.turn_to(chosen)) }
+pub fn turn_to(chosen: Year) { save.change(it => it.turn_to(chosen)) }
 
 pub action start_over() {
   skip if running
@@ -73,7 +72,7 @@ pub action start_over() {
   if not await may_tear_up("of {asked_about.title}") { return }
 
   // Another tab may have turned to a different year while the question was up.
-  @saved.change(it => it.start_over(asked_about))
+  save.change(it => it.start_over(asked_about))
 }
 
 fn may_tear_up(which: Str) -> Bool {

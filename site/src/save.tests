@@ -1,7 +1,7 @@
 import json
 import random
 import test_tabs { BrowserTab, css }
-import ./clerk { choose, save_of, sit_down, stamp, work }
+import ./clerk { choose, sit_down, stamp, work }
 import ./rules/career { Career }
 import ./rules/playing { drawn_season, perfect_plan, play, reopened }
 import ./rules/season { Season, StampBook }
@@ -86,6 +86,73 @@ test "there's no notice for a sound save, or for none at all" {
   expect tab.is_visible("Week 2 of 6") and notices(tab).is_empty()
 }
 
+test "a dismissed notice stays away, in the tab that moves and in another" {
+  tab = open_with(save_with_early_bees())
+  other = sit_down()
+  for each_tab in [tab, other] { each_tab.click("Dismiss") }
+  stamp(tab, :mud, "Admit")
+  stamp(other, :snow, "Expel")
+  for each_tab in [tab, other] {
+    expect notices(each_tab).is_empty() and each_tab.texts(css(".crosser")) == ["out", "in"]
+  }
+
+  expect tab.stored_keys(:local) == ["career", "career.unread"]
+}
+
+test "an open tab tells of a damaged save, even one that it slept through" {
+  is_heard = each(true, false)
+  tab = sit_down()
+  tab.store(:local, "career", save_with_early_bees(), is_heard: is_heard)
+  expect tab.is_visible("Week 2 of 8") == is_heard
+  tab.click("Delay")
+  expect tab.is_visible("Week 2 of 8")
+  expect notices(tab) == [refusal_notice("The Wet Year reopens at week 2.")]
+  expect tab.stored(:local, "career.unread") == save_with_early_bees()
+  choose(tab, :gentle)
+  expect tab.is_visible("The season is over")
+}
+
+test "an open tab keeps its game when the save turns into something else" {
+  is_heard = each(true, false)
+  tab = sit_down()
+  work(tab, [[:sunshine]])
+  tab.store(:local, "career", "not a save", is_heard: is_heard)
+  stamp(tab, :mud, "Admit")
+  expect notices(tab)
+    == ["Your save couldn’t be read, so the game that’s open here will take its place."]
+  tab.reload()
+  expect tab.is_visible("Week 2 of 6") and tab.stored(:local, "career.unread") == "not a save"
+}
+
+test "a rescued year can be played while nothing can be saved, and the old text is kept" {
+  tab = open_with(save_with_early_bees())
+  tab.set_storage_full(true)
+  work(tab, [[:mud], []])
+  expect tab.is_visible("Week 4 of 8") and tab.stored(:local, "career") == save_with_early_bees()
+  tab.set_storage_full(false)
+  work(tab, [[]])
+  tab.reload()
+  expect tab.is_visible("Week 5 of 8") and notices(tab).is_empty()
+  expect tab.stored(:local, "career.unread") == save_with_early_bees()
+}
+
+test "a rescue is saved even if it leaves no more than a new game" {
+  tab = open_with(`{"season":{"year":"gentle","past":[[]],"current":[["bees","admit"]]}}`)
+  tab.click("Back a week")
+  tab.reload()
+  expect tab.is_visible("Week 1 of 6") and notices(tab).is_empty()
+}
+
+test "the notice is in view, and covers neither the stamps nor the gate" {
+  (width, height) = each((1366, 768), (360, 740))
+  tab = open_with(save_with_early_bees())
+  tab.resize(width, height)
+  notice = tab.bounding_box(css(".toast"))
+  expect 0.0 <= notice.x and notice.x + notice.width <= F64(width)
+  expect 0.0 <= notice.y and notice.y + notice.height <= F64(height)
+  expect tab.bounding_boxes(css(".stamps, .gate-bar")).all(box => not box.overlaps(notice))
+}
+
 // Each stamp that a week would refuse for this reason, beside those that it has.
 fn refused_in(week: Week, reason: Refusal) -> List<(Traveler, Stamp)> {
   Traveler.all
@@ -152,8 +219,8 @@ test "each year of a drawn save keeps just the weeks before its first refused st
 
     // Turning to another year saves them all.
     choose(tab, Year.all[(seed + 1) % 4])
-    career = json.decode<Career>(tab.stored(:local, "career") else "")
-    expect Year.all.map(year => json.encode(career.season_of(year)))
+    loaded = json.decode<Career>(tab.stored(:local, "career") else "")
+    expect Year.all.map(year => json.encode(loaded.season_of(year)))
       == expected.map(season => json.encode(season))
     expect tab.stored_keys(:local).any(key => tab.stored(:local, key) == text)
       == not news.is_empty()
