@@ -1,4 +1,4 @@
-import test_tabs { css }
+import test_tabs { BrowserTab, css }
 import ../clerk { call, sit_down, stamp, work }
 
 with test_tabs
@@ -45,4 +45,35 @@ test "calling the next traveler goes round, and skips those who have gone" {
   call(tab, :bees)
   tab.click("Next, please")
   expect tab.texts(css(".passport h2")) == ["Snow"]
+}
+
+test "Mud says goodbye if he's delayed in his visa's last week, unless he's in town" {
+  tab = sit_down()
+  work(tab, [[], []])
+  stamp(tab, :mud, "Delay")
+  expect tab.texts(css(".plea")) == ["“Right you are. I’ll stick around.”"]
+  work(tab, [[]])
+  stamp(tab, :mud, "Delay")
+  expect tab.texts(css(".plea"))
+    == ["“Fair enough. I’ve left a bit on your carpet to remember me by.”"]
+  tab.click("Back a week")
+  tab.click("Tear them up")
+  work(tab, [[:mud]])
+  stamp(tab, :mud, "Delay")
+  expect tab.is_visible("Week 4 of 6")
+    and tab.texts(css(".plea")) == ["“Right you are. I’ll stick around.”"]
+}
+
+// A click scrolls to its target, so this measures from the top of the page.
+fn foot_of_stamps(tab: BrowserTab) -> F64 {
+  stamps = tab.bounding_box(css(".stamps"))
+  stamps.y + stamps.height - tab.bounding_box(css(".masthead")).y
+}
+
+test "the warning that Mud will give up is in view on a laptop" {
+  tab = sit_down()
+  tab.resize(1366, 768)
+  work(tab, [[], [], []])
+  stamp(tab, :mud, "Delay")
+  expect tab.is_visible("Gives up and goes") and foot_of_stamps(tab) <= 768.0
 }
