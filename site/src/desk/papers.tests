@@ -1,5 +1,7 @@
 import test_tabs { BrowserTab, css }
-import ../clerk { call, sit_down, stamp, work }
+import ../clerk { call, load, sit_down, stamp, work }
+import ../rules/playing { drawn_season }
+import ../rules/years { Year }
 
 with test_tabs
 
@@ -76,4 +78,20 @@ test "the warning that Mud will give up is in view on a laptop" {
   work(tab, [[], [], []])
   stamp(tab, :mud, "Delay")
   expect tab.is_visible("Gives up and goes") and foot_of_stamps(tab) <= 768.0
+}
+
+test "the stamps and their captions fit a laptop, whoever is at the desk in whichever week" {
+  set_time_limit(120s)
+  year = each(Year.all)
+  tab = sit_down()
+  tab.resize(1366, 768)
+  for number in 1..=year.week_count() + 1 {
+    var season = drawn_season(year, number)
+    season.go_back(number)
+    load(tab, season)
+    for who in year.cast() {
+      call(tab, who)
+      expect foot_of_stamps(tab) <= 768.0
+    }
+  }
 }

@@ -4,6 +4,11 @@ import ../rules/travelers { Stamp, Traveler }
 
 // What a traveler says now: an answer to this week's stamp if there is one, or else a plea.
 pub fn speech(season: Season, who: Traveler) -> Str {
+  // Whoever is stamped says goodbye just when they'll be gone once the gate opens.
+  spec is_leaving = season.current.place(who) == :gone
+  claim if season.current.stamps.has(who) { (result == parting(who)) == is_leaving }
+  claim if season.current.stamps.get(who) == :delay and not is_leaving { result == grumble(who) }
+
   if season.current.stamps.get(who) is some(stamp) { return answer(who, stamp) }
   has_been_delayed = season.past.any(week => week.stamps.get(who) == :delay)
   match season.place(who) {
