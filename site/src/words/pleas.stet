@@ -1,6 +1,7 @@
 // What the travelers say at the desk, and what their referees say about them.
 import ../rules/season { Season }
 import ../rules/travelers { Stamp, Traveler }
+import ../rules/week { Week }
 
 // What a traveler says now: an answer to this week's stamp if there is one, or else a plea.
 pub fn speech(season: Season, who: Traveler) -> Str {
@@ -9,7 +10,7 @@ pub fn speech(season: Season, who: Traveler) -> Str {
   claim if season.current.stamps.has(who) { (result == parting(who)) == is_leaving }
   claim if season.current.stamps.get(who) == :delay and not is_leaving { result == grumble(who) }
 
-  if season.current.stamps.get(who) is some(stamp) { return answer(who, stamp) }
+  if season.current.stamps.get(who) is some(stamp) { return answer(season.current, who, stamp) }
   has_been_delayed = season.past.any(week => week.stamps.get(who) == :delay)
   match season.place(who) {
     :gone => parting(who)
@@ -19,11 +20,11 @@ pub fn speech(season: Season, who: Traveler) -> Str {
   }
 }
 
-fn answer(who: Traveler, stamp: Stamp) -> Str {
+fn answer(week: Week, who: Traveler, stamp: Stamp) -> Str {
   match stamp {
     :admit => thanks(who)
     :expel => parting(who)
-    :delay => grumble(who)
+    :delay => if week.place(who) == :gone { parting(who) } else { grumble(who) }
   }
 }
 
