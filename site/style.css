@@ -64,6 +64,10 @@ button.brass:hover { background: #ffdb82 }
 
 .desk { display: grid; grid-template-columns: minmax(0, 31fr) minmax(0, 29fr) minmax(0, 16fr); grid-template-areas: "papers harvests post" "register register post"; grid-template-rows: auto 1fr; align-items: start; gap: 1.1rem; padding: .8rem var(--margin) 2rem }
 
+@media (min-width: 901px) and (max-height: 820px) {
+  .desk { padding-top: .4rem }
+}
+
 @media (max-width: 1180px) {
   .desk { grid-template-columns: repeat(2, minmax(0, 1fr)); grid-template-areas: "papers harvests" "post harvests" "register register" }
 }

@@ -74,6 +74,16 @@ cite::before { content: "— " }
 .stamp:disabled { opacity: .75 }
 .stamp:disabled :is(svg, b) { filter: grayscale(.9); opacity: .5 }
 
+/* In a laptop's window the papers close up, so that the stamps' captions stay in view. */
+@media (min-width: 901px) and (max-height: 820px) {
+  .passport { grid-template-columns: 5.5rem 1fr; row-gap: .5rem; padding-block: .55rem }
+  h2 { font-size: 1.5rem }
+  .particulars { margin-block: 0 .25rem }
+  .plea { font-size: 1.08rem }
+  .impression { font-size: .9rem }
+  .stamps { margin-top: .35rem }
+}
+
 @media (max-width: 560px) {
   .passport { grid-template-columns: 5.5rem 1fr }
   .plea { font-size: 1rem }
