@@ -1,6 +1,9 @@
-import test_tabs { css }
+import json
+import test_tabs { css, wait }
 import ./clerk { choose, load, save_of, sit_down, work }
+import ./rules/career { Career }
 import ./rules/playing { perfect_plan, play }
+import ./rules/season { Season }
 
 with test_tabs
 
@@ -65,4 +68,84 @@ test "a yes tears up nothing if another tab has changed the season since the que
   tab.click("Tear them up")
   tab.click("Year 3 of 4")
   expect tab.texts(css(".year i")) == ["In week 2", "Not begun", "In week 3", "Not begun"]
+}
+
+test "taking back a year's only stamp leaves a year that has been won" {
+  tab = sit_down()
+  work(tab, perfect_plan(:gentle))
+  choose(tab, :wet)
+  clerk.stamp(tab, :sunshine, "Admit")
+  tab.click("Take back the stamp on Sunshine")
+  tab.reload()
+  expect tab.is_visible("Week 1 of 8")
+  tab.click("Year 3 of 4")
+  expect tab.texts(css(".year i")) == ["7 of 7 harvests", "Not begun", "Not begun", "Not begun"]
+}
+
+// Between them these runs press every button and key, and reach a blank week 1 by every way there
+// is. A single letter is a key.
+fn runs_in_the_wet_year() -> List<(Season, List<Text>)> {
+  (blank, won) = (Season(:wet), play(:wet, perfect_plan(:wet)))
+  [
+    (
+      blank,
+      [
+        "Admit",
+        "Take back the stamp on Sunshine",
+        "Expel",
+        "Delay",
+        "Next, please",
+        "Let the week pass",
+      ],
+    ),
+    (
+      blank,
+      [
+        "n", "a", "e", "d", "g", "Back a week", "Start over", "Keep them", "Start over",
+        "Tear them up",
+      ],
+    ),
+    (
+      blank,
+      ["g", "Back a week", "g", "Admit", "Back a week", "Tear them up", "Admit", "Open the gate"],
+    ),
+    (
+      blank,
+      ["How to play", "Close", css(".index-tab[data-tip='Mud']"), css(".bystander", text: "Snow")],
+    ),
+    (blank, ["Ask the dancers", "Shut the window", "g", "Ask the dancers", "Go back to week 1"]),
+    (
+      blank,
+      [
+        "Year 3 of 4", "Close", "Year 3 of 4", css(".year.wet"), "Year 3 of 4", css(".year.early"),
+        "Year 2 of 4", css(".year.wet"),
+      ],
+    ),
+    (
+      won,
+      [
+        "Read the almanac", "Back to the desk", "Read the almanac", "Redo from week 1",
+        "Tear them up",
+      ],
+    ),
+    (won, ["Read the almanac", "On to The Year the Gate Froze"]),
+  ]
+}
+
+test "no button or key in one year changes another year's stamps" {
+  set_time_limit(120s)
+  (start, presses) = each(runs_in_the_wet_year())
+  others = [Year.gentle, Year.early, Year.frozen].map(other => play(other, perfect_plan(other)))
+  tab = sit_down()
+  tab.store(
+    :local,
+    "career",
+    `{"season":` + json.encode(start) + `,"shelf":` + json.encode(others) + "}",
+  )
+  for press in presses {
+    if press.size == 1 { tab.press(press) } else { tab.click(press) }
+    wait(2s)
+    stored = json.decode<Career>(tab.stored(:local, "career") else "")
+    expect others.all(other => stored.season_of(other.year()) == other)
+  }
 }
