@@ -58,6 +58,8 @@ The claims hold for any stamps in any order. Most are in site/src/rules.
 - **No stamps are torn up without asking.** It's proved that turning to another year changes no year's
   stamps, and that starting one over clears only that one. The page starts over, or goes back past
   later stamps, only after a yes to a question, and no other move drops a past week's stamps.
+- **Nothing that you do in one year changes another year's stamps.** It's proved that only `save.change`
+  writes the save, and that each change it can be handed leaves every year but one as it was.
 - **A move changes only the season that you were looking at.** That's proved. If a tab has missed what
   another one played, its first press just brings it up to date.
 - **A damaged save loses only what it must.** A save holds only stamps, which are played again through
@@ -71,8 +73,8 @@ The claims hold for any stamps in any order. Most are in site/src/rules.
 - They take the tables as given: who comes each year, the visas, the limits, and each harvest's pairs,
   weeks and chaperone (Snow shields Seedlings from Frost, and North Wind dries Mud and Rain).
 - They end at the values that the rules return. That the buttons call the right rule, and that the page
-  draws its answer, is tested. Code in game.stet could also replace the whole save with a new game,
-  and no claim would notice.
+  draws its answer, is tested. So are the few lines of `save.change` itself, and that a yes to starting
+  over is used on just one year.
 - They're about calls that return, and none says that the page can't panic. The claims that it asks
   first rely on Stet's experimental model of a page.
 
@@ -97,7 +99,8 @@ the harvests' terms, and works from each traveler's stay.
   harvests in any two seasons that it treats as one.
 - **Saving.** Drawn saves, with stamps that are refused for each reason, are opened in the page. The
   notice, each year's stamps and the copy of the old text are read back. Full storage, a second tab and
-  text that isn't a save are only sampled.
+  text that isn't a save are only sampled. Every button and key is pressed in one year, with the other
+  three won, and their stamps are read back after each press.
 
 ## Where the brief was silent
 

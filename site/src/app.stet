@@ -7,6 +7,7 @@ import ./desk/keys
 import ./game
 import ./masthead { Masthead }
 import ./rules/career { Career }
+import ./save
 
 // No handler tears up stamps without asking, whether it starts a year over or goes back in one.
 claim before Career.start_over(_, _) { dialog.confirm returned true }
@@ -14,6 +15,9 @@ claim before Career.start_over(_, _) { dialog.confirm returned true }
 claim before Career.play(_, shown, move) {
   if move is :go_back(number) and shown.has_stamps_after(number) { dialog.confirm returned true }
 }
+
+// No button or key writes the save except by handing over a Change, which touches only one year.
+claim never uses Storage.set except [save.change]
 
 task show_the_top {
   restart on game.is_reading, game.year

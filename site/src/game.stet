@@ -28,10 +28,7 @@ pub fn call_next() {
   @called = present.first_where(who => Int(who) > Int(@at_desk)) else present.first() else return
 }
 
-fn make(move: Move) {
-  shown = @season
-  save.change(it => it.play(shown, move))
-}
+fn make(move: Move) { save.change(:play(@season, move)) }
 
 pub fn stamp(choice: Stamp) { make(:stamp(@at_desk, choice)) }
 
@@ -60,10 +57,10 @@ pub action go_back(number: Int) {
 
   shown = @season
   if shown.has_stamps_after(number) and not await may_tear_up("after week {number}") { return }
-  save.change(it => it.play(shown, :go_back(number)))
+  save.change(:play(shown, :go_back(number)))
 }
 
-pub fn turn_to(chosen: Year) { save.change(it => it.turn_to(chosen)) }
+pub fn turn_to(chosen: Year) { save.change(:turn_to(chosen)) }
 
 pub action start_over() {
   skip if running
@@ -72,7 +69,7 @@ pub action start_over() {
   if not await may_tear_up("of {asked_about.title}") { return }
 
   // Another tab may have turned to a different year while the question was up.
-  save.change(it => it.start_over(asked_about))
+  save.change(:start_over(asked_about))
 }
 
 fn may_tear_up(which: Str) -> Bool {

@@ -2,7 +2,7 @@
 import json
 import storage
 import widgets/toasts
-import ./rules/career { Career, CareerBook }
+import ./rules/career { Career, CareerBook, Change }
 import ./rules/season { Season }
 
 const save_key = "career"
@@ -21,11 +21,12 @@ pub live career = @rescued else @slot.value
 
 task open_the_save { look_over() }
 
-pub fn change(make_change: pure fn(edit Career)) {
+// This takes a Change and not a closure, so that no caller can replace the whole career.
+pub fn change(wanted: Change) {
   // A tab that has been asleep may not have heard of the damage.
   look_over()
   if @rescued.take() is some(kept) { @slot.set(kept) }
-  @slot.change(make_change)
+  @slot.change(it => it.apply(wanted))
   @last_seen = Storage.get(:local, save_key)
 }
 

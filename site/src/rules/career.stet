@@ -10,6 +10,9 @@ pub Career is Json
 
 pub type Move = stamp(Traveler, Stamp) | blot(Traveler) | open_gate | go_back(week: Int)
 
+// All that the page can do to a career.
+pub type Change = play(shown: Season, move: Move) | turn_to(Year) | start_over(Year)
+
 pub fn Career.new() -> Career { Career { season: Season(:gentle) } }
 
 pub fn Career.season_of(self, year: Year) -> Season {
@@ -26,9 +29,26 @@ pub fn Career.season_of(self, year: Year) -> Season {
   @shelf.first_where(season => season.year() == year) else Season(year)
 }
 
+pub fn Career.apply(edit self, change: Change) {
+  // Nothing that's done in one year changes another year's stamps.
+  claim every year: Year {
+    identical(@season_of(year), old @season_of(year)) or match change {
+      :play(shown, _) => year == shown.year() and year == old @season.year()
+      :turn_to(_) => false
+      :start_over(chosen) => year == chosen
+    }
+  }
+
+  match change {
+    :play(shown, move) => @play(shown, move)
+    :turn_to(year) => @turn_to(year)
+    :start_over(year) => @start_over(year)
+  }
+}
+
 // Makes a move that the clerk chose while looking at `shown`. A tab that has been asleep may show a
 // season that's no longer the one on the desk.
-pub fn Career.play(edit self, shown: Season, move: Move) {
+fn Career.play(edit self, shown: Season, move: Move) {
   // No year changes unless it stood just as the clerk saw it.
   claim every year: Year {
     identical(@season_of(year), old @season_of(year)) or old @season_of(year) == shown
@@ -52,7 +72,7 @@ pub fn Career.play(edit self, shown: Season, move: Move) {
   }
 }
 
-pub fn Career.turn_to(edit self, year: Year) {
+fn Career.turn_to(edit self, year: Year) {
   claim identical(@season, old @season_of(year))
 
   // No year gains a stamp or loses one.
@@ -67,7 +87,7 @@ pub fn Career.turn_to(edit self, year: Year) {
 }
 
 // Puts a year on the desk with none of its stamps.
-pub fn Career.start_over(edit self, year: Year) {
+fn Career.start_over(edit self, year: Year) {
   claim @season.year() == year and @season.past.is_empty() and @season.current.stamps.size == 0
   claim every other: Year {
     other == year or identical(@season_of(other), old @season_of(other))
