@@ -18,11 +18,11 @@ Chromium. These commands need Node 22.15 or later.
     stet test           # runs the tests
     stet release        # writes the site to site/dist
 
-## Questions for the owner
+## A limit
 
-- **Should a doomed harvest be called lost sooner?** It's called lost once it's spoiled, one of its
-  pair has gone, or too few weeks are left. So if the Lambs are still queuing when the gate freezes,
-  the wool is "waiting" for one more week. The dancers do see such dead ends.
+"Waiting" and "on course" don't promise that a harvest can still be saved. A villager complains only of
+what has happened, so a harvest is called lost once it's spoiled, one of its pair has gone, or too few
+weeks are left. The dancers do see a dead end before that.
 
 ## The rules, and what's proved
 
@@ -55,6 +55,9 @@ The claims hold for any stamps in any order. Most are in site/src/rules.
 - **A harvest that's called lost stays lost.** That's proved, and so is that a villager's news is a
   complaint in just the week that their harvest is first called lost, and that they have none after
   it. How early that is, and that the letter is delivered, are only tested.
+- **Whoever a stamp sends off says goodbye.** It's proved that someone who is stamped answers with their
+  parting words just when they'll be gone once the gate opens. That includes anyone in the queue who's
+  delayed in their visa's last week. Any other Delay gets its usual answer.
 - **No stamps are torn up without asking.** It's proved that turning to another year changes no year's
   stamps, and that starting one over clears only that one. The page starts over, or goes back past
   later stamps, only after a yes to a question, and no other move drops a past week's stamps.
@@ -89,7 +92,8 @@ the harvests' terms, and works from each traveler's stay.
   words and in the chart. Its stories and pictures are only sampled. The order of a week's stamps is
   checked on drawn runs of stamping.
 - **The desk.** The register, everyone's place and the complaints are read back for drawn seasons in all
-  four years. The other letters, the pleas and the list of harvests are only sampled.
+  four years. The other letters, the pleas and the list of harvests are only sampled. In a window of 1366
+  by 768, the stamps and their captions are measured to be in view for each traveler in each week.
 - **The dancers' advice.** A plain search lists every way to win each year. The dancers' search agrees
   with it on every choice of crossers, at every point along those ways. "It went wrong in week N" is
   compared with it on drawn seasons, and so is doing just what they say in that week. On drawn
@@ -117,7 +121,7 @@ the harvests' terms, and works from each traveler's stay.
   has a game open keeps that one. A notice stays until it's dismissed, and a reload brings it back
   only until your next move is saved.
 - Before a damaged save is written over, its text is copied to the key "career.unread", or
-  "career.unread.2" for a second one. If there's no room for the copy, nothing is saved.
+  "career.unread.2" and so on for later ones. If there's no room for the copy, nothing is saved.
 - If an edited save has two copies of a year, only the first counts.
 - Everyone crosses at once, so two who pass in the gateway don't meet.
 - Only the season's weeks count. Those who are left in town get a line in the almanac, but change no
