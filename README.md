@@ -18,6 +18,25 @@ Chromium. These commands need Node 22.15 or later.
     stet test           # runs the tests
     stet release        # writes the site to site/dist
 
+## The parish annals
+
+After the four come the years 1000 to 1999. All that holds in the four holds in these.
+
+- **A number always means the same year.** It settles who comes, the season's length, the gate's limits
+  and the visas. Eight to twelve travelers come, each of whom some harvest needs, and at least seven
+  harvests are at stake. The gate allows one to three a week, and may be frozen for one week that's
+  neither the first nor the last. A visa runs for one to four weeks. No two years are alike.
+- **Every harvest can be saved, and a year's grade is true.** A way to win is a choice of crossers for
+  each week that gathers every harvest. A *mild* year has 100 to 500, a *brisk* one 20 to 99, and a
+  *bitter* one 1 to 19.
+- **In the chooser,** type a number, or ask for a grade. That draws a year which you haven't begun, and
+  which isn't on the desk. So does the last button in the almanac of a numbered year, or of the fourth.
+  The years that you've begun are listed by number, and each keeps its own stamps.
+- **A link** that ends in `?year=1742` puts that year on the desk, with whatever stamps the browser
+  already has for it. It's used once, so a reload stays in the year that you turned to afterward. A link
+  to a year that doesn't exist gives a notice, and changes nothing.
+- **In a save,** a number outside the annals is an unknown name.
+
 ## A limit
 
 "Waiting" and "on course" don't promise that a harvest can still be saved. A villager complains only of
