@@ -1,10 +1,9 @@
 .papers { grid-area: papers; min-width: 0 }
 
-.papers :global([role="tablist"]) { display: flex; flex-wrap: wrap; gap: 2px; margin: 0; padding: 0; border: 0; box-shadow: none; overflow: visible }
+.papers :global([role="tablist"]) { display: grid; grid-template-columns: repeat(auto-fit, minmax(2.3rem, 1fr)); gap: 2px; margin: 0; padding: 0; border: 0; box-shadow: none; overflow: visible }
 .papers :global([role="tabpanel"]) { margin: 0; padding: 0 }
 
 .papers :global([role="tab"]) {
-  flex: 1 1 2.3rem;
   height: auto;
   margin: 0;
   padding: 4px 0 2px;
@@ -85,6 +84,8 @@ cite::before { content: "— " }
 }
 
 @media (max-width: 560px) {
+  /* Ten tabs don't fit in a phone's row, so they share two. */
+  .papers :global([role="tablist"]:has(> :nth-child(10))) { grid-template-columns: repeat(6, 1fr) }
   .passport { grid-template-columns: 5.5rem 1fr }
   .plea { font-size: 1rem }
   .impression { font-size: .9rem }

@@ -1,6 +1,7 @@
 import test_tabs { BrowserTab, css }
 import ../clerk { call, load, sit_down, stamp, work }
 import ../rules/playing { drawn_season }
+import ../rules/season { Season }
 import ../rules/years { Year }
 
 with test_tabs
@@ -92,6 +93,23 @@ test "the stamps and their captions fit a laptop, whoever is at the desk in whic
     for who in year.cast() {
       call(tab, who)
       expect foot_of_stamps(tab) <= 768.0
+    }
+  }
+}
+
+test "the tabs are all one size, however many travelers come" {
+  set_time_limit(120s)
+  tab = sit_down()
+  for year in Year.all {
+    load(tab, Season(year))
+    for width in [320, 390, 600, 920, 1366] {
+      tab.resize(width, 800)
+      boxes = tab.bounding_boxes(css(".papers [role=tab]"))
+      expect boxes.size == year.cast().size and not tab.overflows_horizontally(css("html"))
+
+      // A browser shares out a row in 64ths of a pixel.
+      expect boxes.all(box => (box.width - boxes[0].width).abs() < 0.1)
+      expect boxes.all(box => box.height == boxes[0].height)
     }
   }
 }
