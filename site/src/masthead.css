@@ -6,6 +6,7 @@ h1 { margin-right: auto; color: var(--gold); font-size: 1.45rem; letter-spacing:
 .year:hover { background: var(--old-paper) }
 .year[aria-current="true"] { border-color: var(--red) }
 .year span { grid-column: 1 / -1 }
+.grade { color: var(--faded-ink); font-size: .88rem }
 .cast { display: flex; flex-wrap: wrap; gap: 2px }
 
 @media (max-width: 560px) {

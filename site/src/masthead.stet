@@ -6,7 +6,7 @@ import ./game
 import ./regulations { Regulations }
 import ./rules/harvests { at_stake, gathered }
 import ./rules/season { Season }
-import ./rules/years { Year }
+import ./rules/years { Year, ways_to_win }
 
 pub view Masthead() {
   var is_choosing = false
@@ -42,6 +42,7 @@ view YearChooser(on.close) {
         >
           <b>"{Int(year) + 1}. {year.title}"</b>
           <i>{progress(game.career.season_of(year))}</i>
+          <span class="grade">{grading(year)}</span>
           <span>{blurb(year)}</span>
           <span class="cast">
             for who in year.cast() { <Face who={who}/> }
@@ -58,6 +59,10 @@ table blurb(year: Year) -> Str {
   :early  => "The Seedlings won’t wait, and there’s a Wolf in town."
   :wet    => "Everybody has come, and Rain gets on with almost none of them."
   :frozen => "Nobody can cross in week 3, and the Lambs are far too early."
+}
+
+fn grading(year: Year) -> Text {
+  "{year.grade().title}, with {ways_to_win(year).with_noun("way", "ways")} to win"
 }
 
 fn is_untouched(season: Season) -> Bool {

@@ -208,7 +208,7 @@ test "every plan that the plain search finds wins the game" {
   set_time_limit(120s)
   year = each(Year.all)
   plans = winning_plans(year)
-  expect plans.size == [156, 68, 14, 7][Int(year)]
+  expect plans.size == [156, 68, 14, 7][Int(year)] and plans.size == years.ways_to_win(year)
   for plan in plans {
     season = play(year, crossers_by_week(year, plan))
     expect harvests.gathered(year, season.rolls()) == harvests_of(year)

@@ -1,6 +1,7 @@
 // The four years that can be played. They differ in who comes, when their papers are good, and how
 // many the gate lets through.
 import json { Json }
+import ./grades { Grade, Ways, grade_for }
 import ./travelers { Place, Roll, Traveler }
 
 pub table Year | title: Str {
@@ -57,6 +58,15 @@ table is_wintering(year: Year, who: Traveler) -> Bool {
   :wet or :frozen           | :wind                        => true
   _                         | _                            => false
 }
+
+pub table ways_to_win(year: Year) -> Ways {
+  :gentle => 156
+  :early  => 68
+  :wet    => 14
+  :frozen => 7
+}
+
+pub fn Year.grade(self) -> Grade { grade_for(ways_to_win(self)) }
 
 pub fn Year.week_count(self) -> Size { gate_limits(self).size }
 
