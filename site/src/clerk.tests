@@ -55,5 +55,5 @@ pub fn finish(weeks: List<List<Traveler>>) -> BrowserTab {
 
 pub fn choose(tab: BrowserTab, year: Year) {
   tab.click(css(".masthead [aria-haspopup]"))
-  tab.click(css(".year.{year.name}"))
+  tab.click(css(".year[data-year='{year}']"))
 }

@@ -66,7 +66,7 @@ pub action start_over() {
   skip if running
 
   asked_about = @year
-  if not await may_tear_up("of {asked_about.title}") { return }
+  if not await may_tear_up("of {asked_about.title()}") { return }
 
   // Another tab may have turned to a different year while the question was up.
   save.change(:start_over(asked_about))

@@ -117,8 +117,8 @@ fn runs_in_the_wet_year() -> List<(Season, List<Text>)> {
     (
       blank,
       [
-        "Year 3 of 4", "Close", "Year 3 of 4", css(".year.wet"), "Year 3 of 4", css(".year.early"),
-        "Year 2 of 4", css(".year.wet"),
+        "Year 3 of 4", "Close", "Year 3 of 4", css("[data-year=wet]"), "Year 3 of 4",
+        css("[data-year=early]"), "Year 2 of 4", css("[data-year=wet]"),
       ],
     ),
     (

@@ -6,7 +6,7 @@ import ./game
 import ./regulations { Regulations }
 import ./rules/harvests { at_stake, gathered }
 import ./rules/season { Season }
-import ./rules/years { Year, ways_to_win }
+import ./rules/years { Year, old_four, ways_to_win }
 
 pub view Masthead() {
   var is_choosing = false
@@ -15,7 +15,7 @@ pub view Masthead() {
   <header class="masthead">
     <h1>"Customs at Winter’s End"</h1>
     <button class="small" aria-haspopup="dialog" on.click={@is_choosing = true}>
-      <Icon name={icons.calendar_days}/>"Year {Int(game.year) + 1} of {Year.all.size}"
+      <Icon name={icons.calendar_days}/>{label(game.year)}
     </button>
     <button class="small" disabled={is_untouched(game.season)} on.click={game.start_over()}>
       "Start over"
@@ -31,16 +31,17 @@ view YearChooser(on.close) {
     <div class="stack">
       <h2>"Choose a year"</h2>
       <p>"Every harvest can be saved in each of them. A year that you leave keeps its stamps."</p>
-      for year in Year.all {
+      for i, year in old_four key i {
         <button
-          class="plain year {year.name}"
+          class="plain year"
+          data-year={year.name()}
           aria-current={year == game.year}
           on.click={
             game.turn_to(year)
             on.close()
           }
         >
-          <b>"{Int(year) + 1}. {year.title}"</b>
+          <b>"{i + 1}. {year.title()}"</b>
           <i>{progress(game.career.season_of(year))}</i>
           <span class="grade">{grading(year)}</span>
           <span>{blurb(year)}</span>
@@ -54,11 +55,17 @@ view YearChooser(on.close) {
   </dialog.Dialog>
 }
 
+fn label(year: Year) -> Text {
+  position = old_four.find(year) else return year.title()
+  "Year {position + 1} of {old_four.size}"
+}
+
 table blurb(year: Year) -> Str {
-  :gentle => "A short queue and generous visas. Begin here."
-  :early  => "The Seedlings won’t wait, and there’s a Wolf in town."
-  :wet    => "Everybody has come, and Rain gets on with almost none of them."
-  :frozen => "Nobody can cross in week 3, and the Lambs are far too early."
+  :gentle      => "A short queue and generous visas. Begin here."
+  :early       => "The Seedlings won’t wait, and there’s a Wolf in town."
+  :wet         => "Everybody has come, and Rain gets on with almost none of them."
+  :frozen      => "Nobody can cross in week 3, and the Lambs are far too early."
+  :numbered(_) => ""
 }
 
 fn grading(year: Year) -> Text {

@@ -51,12 +51,12 @@ test "a traveler with no part in the chosen year leaves the desk" {
 test "all four years can be won, one after another" {
   set_time_limit(120s)
   tab = sit_down()
-  for i, year in Year.all {
+  for i, year in years.old_four {
     work(tab, perfect_plan(year))
     tab.click("Read the almanac")
     total = [7, 9, 11, 11][i]
     expect tab.texts(css(".score")) == ["{total} of {total} harvests gathered"]
-    if year.next() is some(next) { tab.click("On to {next.title}") }
+    if year.next() is some(next) { tab.click("On to {next.title()}") }
   }
 }
 

@@ -50,7 +50,7 @@ fn look_over() {
 }
 
 fn reopening(season: Season) -> Text {
-  title = season.year().title
+  title = season.year().title()
   if season.is_over() {
     "{title} keeps every week, and loses the stamps after week {season.past.size}."
   } else {

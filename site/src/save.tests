@@ -192,7 +192,7 @@ test "each year of a drawn save keeps just the weeks before its first refused st
     var books = List<StampBook>()
     var expected = List<Season>()
     var news = List<Text>()
-    for year in Year.all {
+    for year in years.old_four {
       var season = drawn_season(year, seed)
       if reason != :season_over { season.go_back(2 + rng.below(10)) }
       (book, first) = damage(season, reason, edit rng)
@@ -202,9 +202,9 @@ test "each year of a drawn save keeps just the weeks before its first refused st
       years_cut.add(year)
       news.push(
         if number > year.week_count() {
-          "{year.title} keeps every week, and loses the stamps after week {number - 1}."
+          "{year.title()} keeps every week, and loses the stamps after week {number - 1}."
         } else {
-          "{year.title} reopens at week {number}."
+          "{year.title()} reopens at week {number}."
         }
       )
     }
@@ -218,9 +218,9 @@ test "each year of a drawn save keeps just the weeks before its first refused st
     expect notices(tab) == if news.is_empty() { [] } else { [refusal_notice(news.join(" "))] }
 
     // Turning to another year saves them all.
-    choose(tab, Year.all[(seed + 1) % 4])
+    choose(tab, years.old_four[(seed + 1) % 4])
     loaded = json.decode<Career>(tab.stored(:local, "career") else "")
-    expect Year.all.map(year => json.encode(loaded.season_of(year)))
+    expect years.old_four.map(year => json.encode(loaded.season_of(year)))
       == expected.map(season => json.encode(season))
     expect tab.stored_keys(:local).any(key => tab.stored(:local, key) == text)
       == not news.is_empty()

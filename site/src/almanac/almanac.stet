@@ -19,7 +19,7 @@ pub view Almanac() {
     </section>
     if game.year.next() is some(next) {
       <footer>
-        <button class="brass" on.click={game.turn_to(next)}>"On to {next.title}"</button>
+        <button class="brass" on.click={game.turn_to(next)}>"On to {next.title()}"</button>
       </footer>
     }
   </article>
@@ -32,7 +32,7 @@ view TitlePage() {
   <header class="title-page" tabindex="-1" autofocus>
     <div>
       <p class="imprint">"The Little Thawing Almanac"</p>
-      <h2>{game.year.title}</h2>
+      <h2>{game.year.title()}</h2>
       <p class="score">"{@good.size} of {@total} harvests gathered"</p>
       <p class="verdict">
         "{chronicle.verdict(@good.size, @total)} {chronicle.dancers_word(game.season)}"

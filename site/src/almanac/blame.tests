@@ -78,7 +78,7 @@ fn check_almanac(tab: BrowserTab, season: Season) {
 
 test "drawn seasons show each harvest's pair, blame and weeks, in words and in charts" {
   set_time_limit(120s)
-  year = each(Year.all)
+  year = each(years.old_four)
   tab = sit_down()
   var seen = Set<(Harvest, Finding)>()
   for seed in 0..500 {

@@ -83,7 +83,7 @@ test "the warning that Mud will give up is in view on a laptop" {
 
 test "the stamps and their captions fit a laptop, whoever is at the desk in whichever week" {
   set_time_limit(120s)
-  year = each(Year.all)
+  year = each(years.old_four)
   tab = sit_down()
   tab.resize(1366, 768)
   for number in 1..=year.week_count() + 1 {
@@ -100,7 +100,7 @@ test "the stamps and their captions fit a laptop, whoever is at the desk in whic
 test "the tabs are all one size, however many travelers come" {
   set_time_limit(120s)
   tab = sit_down()
-  for year in Year.all {
+  for year in years.old_four {
     load(tab, Season(year))
     for width in [320, 390, 600, 920, 1366] {
       tab.resize(width, 800)

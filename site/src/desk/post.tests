@@ -50,7 +50,7 @@ test "a complaint says whether time ran out or the travelers went" {
 
 test "each failed harvest brings one complaint, which names its meeting" {
   set_time_limit(120s)
-  year = each(Year.all)
+  year = each(years.old_four)
   tab = sit_down()
   for seed in 0..12 {
     season = drawn_season(year, seed)

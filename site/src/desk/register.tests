@@ -24,6 +24,7 @@ table limits_shown(year: Year) -> Str {
   :early  => "2222222"
   :wet    => "12223331"
   :frozen => "23023322"
+  else    => "33233202"  // This is 1999.
 }
 
 // The weeks of the visa of each of Spring's followers, in the register's order.
@@ -32,17 +33,21 @@ table visas_shown(year: Year) -> List<Str> {
   :early  => ["123", "234", "1", "234", "345", "456"]
   :wet    => ["123", "1234", "456", "123", "3456", "34567", "5678"]
   :frozen => ["2345", "2345", "1234", "4567", "123", "56", "567"]
+  else    => ["12", "2", "4567", "4567", "1", "4", "45"]
 }
 
 test "each year begins with its own limits and visas" {
-  year = each(Year.all)
+  year = each(years.old_four + [Year.numbered(1999)])
   tab = sit_down()
-  choose(tab, year)
+  load(tab, Season(year))
   expect tab.texts(css(".limits b")).join("") == limits_shown(year)
   for i, who in year.cast().filter(who => not who.follows_winter) {
     visa = visas_shown(year)[i]
-    expect weeks_drawn(tab, ".stay-{who.name} .visa").map(week => "{week}").join("")
-      == if year == :frozen { visa.replace("3", "") } else { "{visa}" }
+    expect weeks_drawn(tab, ".stay-{who.name} .visa").map(week => "{week}").join("") == match year {
+      :frozen => visa.replace("3", "")
+      :numbered(1999) => visa.replace("7", "")
+      else => "{visa}"
+    }
 
     (first, last) = (Char(visa[0]), Char(visa[visa.size - 1]))
     dates = if first == last { "week {first} only" } else { "weeks {first} to {last}" }
@@ -65,7 +70,7 @@ fn place_of(who: Traveler, season: Season) -> Place {
 
 test "partway through a drawn season, the register, the papers and the view agree with its stamps" {
   set_time_limit(120s)
-  year = each(Year.all)
+  year = each(years.old_four)
   tab = sit_down()
   for last in 1..=year.week_count() {
     var season = drawn_season(year, last)

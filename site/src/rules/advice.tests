@@ -3,7 +3,7 @@ import ./playing { drawn_season, play }
 
 test "following the advice saves every harvest" {
   set_time_limit(120s)
-  year = each(Year.all)
+  year = each(years.old_four)
   var plan = List<List<Traveler>>()
   for _ in 0..year.week_count() {
     :send_through(crossers) = advise(play(year, plan)) else panic("the advice led to a dead end")
@@ -58,7 +58,7 @@ fn choices(season: Season) -> List<List<Traveler>> {
 
 test "wherever a year can still be won, the search judges every choice as a plain one does" {
   set_time_limit(120s)
-  year = each(Year.all)
+  year = each(years.old_four)
   plans = winning_plans(year)
 
   // These are kept throughout, so a position that's wrongly taken for another spoils an answer.
@@ -91,7 +91,7 @@ test "wherever a year can still be won, the search judges every choice as a plai
 
 test "the dancers name the last week in which a drawn season could still be won" {
   set_time_limit(120s)
-  year = each(Year.all)
+  year = each(years.old_four)
   plans = winning_plans(year)
   var weeks_named = Set<Int>(), ways_on = 0
   for seed in 0..40 {

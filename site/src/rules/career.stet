@@ -2,7 +2,7 @@
 import json { Json }
 import ./season { Season, StampBook }
 import ./travelers { Stamp, Traveler }
-import ./years { Year }
+import ./years { Year, numbered_years, old_four }
 
 // Other files can't write the fields, so a season changes only in the ways below.
 pub type Career { pub readonly season: Season, shelf: List<Season> = [] }
@@ -115,5 +115,5 @@ pub fn CareerBook.rescue(self) -> (Career, List<Year>) {
   claim every year: Year { result.1.has(year) == @is_cut_short(year) }
 
   career = Career { season: @season.replay().0, shelf: @shelf.map(book => book.replay().0) }
-  (career, Year.all.filter(year => @is_cut_short(year)))
+  (career, (old_four + numbered_years()).filter(year => @is_cut_short(year)))
 }

@@ -12,6 +12,10 @@ pub data Charter { limits: List<Size>, arrivals: List<Arrival>, ways: Ways }
     and Traveler.all.all(who => is_sound_arrival(who, arrivals[Int(who)], limits))
     and is_sound_cast(Traveler.all.filter(who => arrivals[Int(who)] != :absent))
 
+pub fn Charter.visa_weeks(self, who: Traveler) -> (Int, Int)? {
+  if @arrivals[Int(who)] is :visa(first, last) { (first, last) } else { none }
+}
+
 // A limit of 0 is a frozen gate.
 fn is_sound_gate(limits: [Size]) -> Bool {
   6 <= limits.size <= 8

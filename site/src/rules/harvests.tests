@@ -6,12 +6,12 @@ fn blames(harvest: Harvest, weeks: List<List<Traveler>>) -> List<(Blame, List<In
 }
 
 test "every year can be played perfectly" {
-  year = each(Year.all)
+  year = each(years.old_four)
   season = play(year, perfect_plan(year))
   expect season.is_over() and gathered(year, season.rolls()) == at_stake(year)
 }
 
-expect Year.all.map(year => at_stake(year).size) == [7, 9, 11, 11]
+expect years.old_four.map(year => at_stake(year).size) == [7, 9, 11, 11]
 
 test "two who pass in the gateway haven't met" {
   expect blames(:apples, [[], [], [:frost, :blossom], [:bees], []]) == []

@@ -74,6 +74,7 @@ pub table harvests_of(year: Year) -> List<Harvest> {
   :gentle         => [:syrup, :trout, :honey, :barley, :apples, :potatoes, :weddings]
   :early          => [:syrup, :trout, :wool, :honey, :barley, :apples, :potatoes, :cabbages, :weddings]
   :wet or :frozen => Harvest.all
+  :numbered(_)    => Harvest.all.filter(harvest => year.has(to_meet(harvest).first) and year.has(to_meet(harvest).second))
 }
 
 // The weeks in which the two met, up to and including the last one given.
@@ -206,9 +207,9 @@ test "the game gives the same harvests as the plain version" (year: Year, seed: 
 
 test "every plan that the plain search finds wins the game" {
   set_time_limit(120s)
-  year = each(Year.all)
+  (year, ways) = each((Year.gentle, 156), (Year.early, 68), (Year.wet, 14), (Year.frozen, 7))
   plans = winning_plans(year)
-  expect plans.size == [156, 68, 14, 7][Int(year)] and plans.size == years.ways_to_win(year)
+  expect plans.size == ways and plans.size == years.ways_to_win(year)
   for plan in plans {
     season = play(year, crossers_by_week(year, plan))
     expect harvests.gathered(year, season.rolls()) == harvests_of(year)

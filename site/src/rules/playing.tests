@@ -1,5 +1,6 @@
 // Helpers that play seasons for the other tests.
 import random
+import ./advice { advise }
 import ./season { Season }
 import ./travelers { Stamp, Traveler }
 import ./years { Year }
@@ -64,10 +65,22 @@ pub fn reopened(take season: Season, number: Int) -> Season {
   season
 }
 
-// One way to bring in every harvest. These were found by a separate search, outside this program.
+// One way to bring in every harvest. The old four's were found by a separate search, outside this
+// program.
 pub table perfect_plan(year: Year) -> List<List<Traveler>> {
-  :gentle => [[:sunshine], [:mud], [:frost, :snow], [:blossom, :seedlings], [:evenings, :bees], []]
-  :early  => [[:seedlings], [:wolf, :sunshine], [:lambs, :mud], [:frost, :snow], [:lambs, :blossom], [:evenings, :bees], []]
-  :wet    => [[:sunshine], [:snow, :mud], [:frost, :rain], [:seedlings], [:wolf, :lambs], [:mud, :wind, :blossom], [:evenings, :lambs, :bees], []]
-  :frozen => [[:seedlings], [:wolf, :lambs, :sunshine], [], [:lambs, :mud], [:frost, :snow, :rain], [:mud, :wind, :blossom], [:evenings, :bees], []]
+  :gentle      => [[:sunshine], [:mud], [:frost, :snow], [:blossom, :seedlings], [:evenings, :bees], []]
+  :early       => [[:seedlings], [:wolf, :sunshine], [:lambs, :mud], [:frost, :snow], [:lambs, :blossom], [:evenings, :bees], []]
+  :wet         => [[:sunshine], [:snow, :mud], [:frost, :rain], [:seedlings], [:wolf, :lambs], [:mud, :wind, :blossom], [:evenings, :lambs, :bees], []]
+  :frozen      => [[:seedlings], [:wolf, :lambs, :sunshine], [], [:lambs, :mud], [:frost, :snow, :rain], [:mud, :wind, :blossom], [:evenings, :bees], []]
+  :numbered(_) => dancers_plan(year)
+}
+
+fn dancers_plan(year: Year) -> List<List<Traveler>> {
+  var plan = List<List<Traveler>>()
+  for _ in 0..year.week_count() {
+    :send_through(crossers) = advise(play(year, plan)) else panic("the advice led to a dead end")
+    plan.push(crossers)
+  }
+
+  plan
 }

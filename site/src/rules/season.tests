@@ -6,7 +6,7 @@ test "Winter's followers begin in town, and Spring's in the queue" {
   expect season.all_in(:town) == [:frost, :snow, :evenings]
   expect season.all_in(:queue) == [:sunshine, :mud, :seedlings, :blossom, :bees]
   expect season.all_in(:gone).is_empty()
-  expect Year.all.map(year => year.cast().size) == [8, 10, 12, 12]
+  expect years.old_four.map(year => year.cast().size) == [8, 10, 12, 12]
 }
 
 test "stamps move nobody until the gate opens" {

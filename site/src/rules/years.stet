@@ -1,58 +1,98 @@
-// The four years that can be played. They differ in who comes, when their papers are good, and how
-// many the gate lets through.
-import json { Json }
+// The years that can be played: the old four, and the numbered ones of the annals. They differ in
+// who comes, when their papers are good, and how many the gate lets through.
+import ./annals { Number, charter_of, first_number, last_number }
 import ./grades { Grade, Ways, grade_for }
 import ./travelers { Place, Roll, Traveler }
 
-pub table Year | title: Str {
-  gentle       | "The Gentle Year"
-  early        | "The Year of Early Shoots"
-  wet          | "The Wet Year"
-  frozen       | "The Year the Gate Froze"
+pub type Year = gentle | early | wet | frozen | numbered(Number)
+
+pub const old_four: List<Year> = [:gentle, :early, :wet, :frozen]
+
+// These are in number order.
+pub fn numbered_years() -> List<Year> {
+  claim every year: Year { result.has(year) == (year is :numbered(_)) }
+
+  List.filled_by(last_number - first_number + 1, i => Year.numbered(first_number + i))
 }
 
-Year is Json
+// Reads a year's four digits, and nothing else.
+pub fn read_numbered(text: Str) -> Year? {
+  if text.size != 4 { return none }
+  Year.numbered(try Number.of(try text.parse_digits(10)))
+}
+
+// A save or a link calls a year by its name.
+pub fn Year.name(self) -> Text {
+  match self {
+    :gentle => "gentle"
+    :early => "early"
+    :wet => "wet"
+    :frozen => "frozen"
+    :numbered(number) => "{number}"
+  }
+}
+
+pub Year is Shown, FromText {
+  fn text(self) -> Text { @name() }
+
+  fn read(text: Str) -> Year? {
+    old_four.first_where(year => year.name() == text) else read_numbered(text)
+  }
+}
+
+pub fn Year.title(self) -> Text {
+  match self {
+    :gentle => "The Gentle Year"
+    :early => "The Year of Early Shoots"
+    :wet => "The Wet Year"
+    :frozen => "The Year the Gate Froze"
+    :numbered(number) => "The Year {number}"
+  }
+}
 
 // The weeks in which one of Spring's followers may be admitted.
 pub data Visa { first: Int, last: Int }
 
 pub table gate_limits(year: Year) -> List<Size> {
-  :gentle => [2, 2, 2, 2, 3, 2]
-  :early  => [2, 2, 2, 2, 2, 2, 2]
-  :wet    => [1, 2, 2, 2, 3, 3, 3, 1]
-  :frozen => [2, 3, 0, 2, 3, 3, 2, 2]
+  :gentle           => [2, 2, 2, 2, 3, 2]
+  :early            => [2, 2, 2, 2, 2, 2, 2]
+  :wet              => [1, 2, 2, 2, 3, 3, 3, 1]
+  :frozen           => [2, 3, 0, 2, 3, 3, 2, 2]
+  :numbered(number) => charter_of(number).limits
 }
 
 table visa_weeks(year: Year, who: Traveler) -> (Int, Int)? {
-  :gentle | :sunshine  => (1, 4)
-  :gentle | :mud       => (1, 4)
-  :gentle | :seedlings => (2, 5)
-  :gentle | :blossom   => (1, 4)
-  :gentle | :bees      => (3, 6)
-  :early  | :sunshine  => (1, 3)
-  :early  | :mud       => (2, 4)
-  :early  | :seedlings => (1, 1)
-  :early  | :lambs     => (2, 4)
-  :early  | :blossom   => (3, 5)
-  :early  | :bees      => (4, 6)
-  :wet    | :sunshine  => (1, 3)
-  :wet    | :mud       => (1, 4)
-  :wet    | :seedlings => (4, 6)
-  :wet    | :rain      => (1, 3)
-  :wet    | :lambs     => (3, 6)
-  :wet    | :blossom   => (3, 7)
-  :wet    | :bees      => (5, 8)
-  :frozen | :sunshine  => (2, 5)
-  :frozen | :mud       => (2, 5)
-  :frozen | :seedlings => (1, 4)
-  :frozen | :rain      => (4, 7)
-  :frozen | :lambs     => (1, 3)
-  :frozen | :blossom   => (5, 6)
-  :frozen | :bees      => (5, 7)
-  _       | _          => none
+  :gentle           | :sunshine  => (1, 4)
+  :gentle           | :mud       => (1, 4)
+  :gentle           | :seedlings => (2, 5)
+  :gentle           | :blossom   => (1, 4)
+  :gentle           | :bees      => (3, 6)
+  :early            | :sunshine  => (1, 3)
+  :early            | :mud       => (2, 4)
+  :early            | :seedlings => (1, 1)
+  :early            | :lambs     => (2, 4)
+  :early            | :blossom   => (3, 5)
+  :early            | :bees      => (4, 6)
+  :wet              | :sunshine  => (1, 3)
+  :wet              | :mud       => (1, 4)
+  :wet              | :seedlings => (4, 6)
+  :wet              | :rain      => (1, 3)
+  :wet              | :lambs     => (3, 6)
+  :wet              | :blossom   => (3, 7)
+  :wet              | :bees      => (5, 8)
+  :frozen           | :sunshine  => (2, 5)
+  :frozen           | :mud       => (2, 5)
+  :frozen           | :seedlings => (1, 4)
+  :frozen           | :rain      => (4, 7)
+  :frozen           | :lambs     => (1, 3)
+  :frozen           | :blossom   => (5, 6)
+  :frozen           | :bees      => (5, 7)
+  :numbered(number) | _          => charter_of(number).visa_weeks(who)
+  _                 | _          => none
 }
 
 table is_wintering(year: Year, who: Traveler) -> Bool {
+  :numbered(number)         | _                            => charter_of(number).arrivals[Int(who)] == :wintering
   _                         | :frost or :snow or :evenings => true
   :early or :wet or :frozen | :wolf                        => true
   :wet or :frozen           | :wind                        => true
@@ -60,10 +100,11 @@ table is_wintering(year: Year, who: Traveler) -> Bool {
 }
 
 pub table ways_to_win(year: Year) -> Ways {
-  :gentle => 156
-  :early  => 68
-  :wet    => 14
-  :frozen => 7
+  :gentle           => 156
+  :early            => 68
+  :wet              => 14
+  :frozen           => 7
+  :numbered(number) => charter_of(number).ways
 }
 
 pub fn Year.grade(self) -> Grade { grade_for(ways_to_win(self)) }
@@ -134,4 +175,4 @@ pub fn Year.cast(self) -> List<Traveler> {
   Traveler.all.filter(who => @has(who))
 }
 
-pub fn Year.next(self) -> Year? { Year.all.get(Int(self) + 1) }
+pub fn Year.next(self) -> Year? { old_four.get((try old_four.find(self)) + 1) }
