@@ -1,16 +1,10 @@
-import ./plain { Stay, begins_with, stays_in, winning_plans }
-import ./playing { drawn_season, play }
+import ./plain { Stay, begins_with, harvests_of, stays_in, winning_plans }
+import ./playing { dancers_plan, drawn_season, play, tried_years }
 
 test "following the advice saves every harvest" {
   set_time_limit(120s)
-  year = each(years.old_four)
-  var plan = List<List<Traveler>>()
-  for _ in 0..year.week_count() {
-    :send_through(crossers) = advise(play(year, plan)) else panic("the advice led to a dead end")
-    plan.push(crossers)
-  }
-
-  expect harvests.gathered(year, play(year, plan).rolls()) == at_stake(year)
+  year = each(tried_years)
+  expect harvests.gathered(year, play(year, dancers_plan(year)).rolls()) == at_stake(year)
 }
 
 test "after a mistake, the advice is to go back to the week that it was made" {
@@ -58,7 +52,7 @@ fn choices(season: Season) -> List<List<Traveler>> {
 
 test "wherever a year can still be won, the search judges every choice as a plain one does" {
   set_time_limit(120s)
-  year = each(years.old_four)
+  year = each(tried_years)
   plans = winning_plans(year)
 
   // These are kept throughout, so a position that's wrongly taken for another spoils an answer.
@@ -91,7 +85,7 @@ test "wherever a year can still be won, the search judges every choice as a plai
 
 test "the dancers name the last week in which a drawn season could still be won" {
   set_time_limit(120s)
-  year = each(years.old_four)
+  year = each(tried_years)
   plans = winning_plans(year)
   var weeks_named = Set<Int>(), ways_on = 0
   for seed in 0..40 {
@@ -119,4 +113,42 @@ test "the dancers name the last week in which a drawn season could still be won"
 
   // The draws have to reach both kinds of advice, and mistakes in most of the weeks.
   expect ways_on > 0 and weeks_named.size * 2 > year.week_count()
+}
+
+// Counts the ways to win by playing every choice through the game's own rules, a week at a time. It
+// takes two shortcuts, which are both proved: lost_stays_lost and position_is_enough.
+fn ways_from(season: Season, edit counted: Map<Position, Int>) -> Int {
+  (year, rolls) = (season.year(), season.rolls())
+  if season.is_over() { return Int(harvests.gathered(year, rolls) == at_stake(year)) }
+  if at_stake(year).any(harvest => outlook_for(harvest, year, rolls).is_lost()) { return 0 }
+  position = position_of(season)
+  if counted.get(position) is some(known) { return known }
+  var ways = 0
+  for crossers in choices(season) { ways += ways_from(a_week_on(season, crossers), edit counted) }
+  counted[position] = ways
+  ways
+}
+
+test "every numbered year can be won, in as many ways as its grade says" {
+  set_time_limit(120s)
+  century = each(0..10)
+  for year in years.numbered_years()[century * 100..][..100] {
+    var counted = Map<Position, Int>()
+    ways = ways_from(Season(year), edit counted)
+    expect (year, ways) == (year, years.ways_to_win(year))
+    expect match year.grade() {
+      :mild => 100 <= ways <= 500
+      :brisk => 20 <= ways <= 99
+      :bitter => 1 <= ways <= 19
+    }
+  }
+}
+
+test "following the advice saves every harvest in every numbered year" {
+  set_time_limit(120s)
+  century = each(0..10)
+  for year in years.numbered_years()[century * 100..][..100] {
+    season = play(year, dancers_plan(year))
+    expect season.is_over() and harvests.gathered(year, season.rolls()) == harvests_of(year)
+  }
 }

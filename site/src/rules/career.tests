@@ -1,4 +1,4 @@
-import ./playing { drawn_season, play }
+import ./playing { drawn_season, play, tried_years }
 import ./travelers { Traveler }
 
 test "a stale copy on the shelf doesn't replace the year that's put aside" {
@@ -14,7 +14,7 @@ test "a saved career reads back, with every year's stamps in their order" (
   year: Year,
 ) {
   var career = Career { season: Season(year) }
-  for other in years.old_four {
+  for other in tried_years {
     career.turn_to(other)
     career.season = drawn_season(other, seed)
     career.season.go_back(week % 10)
@@ -24,7 +24,7 @@ test "a saved career reads back, with every year's stamps in their order" (
   loaded = json.decode<Career>(json.encode(career))
   expect loaded == career
   expect json.decode<CareerBook>(json.encode(career)).rescue() == (career, [])
-  for other in years.old_four {
+  for other in tried_years {
     expect stamps_in_order(loaded.season_of(other)) == stamps_in_order(career.season_of(other))
   }
 }

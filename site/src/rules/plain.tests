@@ -1,7 +1,7 @@
 // A plain version of the game, for the other tests to compare with. It knows nothing of rolls or
 // outlooks: each traveler has one stay in town, and two of them meet where their stays overlap.
 import ./harvests { Blame, Harvest }
-import ./playing { drawn_season, play }
+import ./playing { drawn_season, play, tried_years }
 import ./season { Season }
 import ./travelers { Traveler }
 import ./years { Year }
@@ -205,11 +205,13 @@ test "the game gives the same harvests as the plain version" (year: Year, seed: 
   }
 }
 
+expect years.old_four.map(years.ways_to_win) == [156, 68, 14, 7]
+
 test "every plan that the plain search finds wins the game" {
   set_time_limit(120s)
-  (year, ways) = each((Year.gentle, 156), (Year.early, 68), (Year.wet, 14), (Year.frozen, 7))
+  year = each(tried_years)
   plans = winning_plans(year)
-  expect plans.size == ways and plans.size == years.ways_to_win(year)
+  expect plans.size == years.ways_to_win(year)
   for plan in plans {
     season = play(year, crossers_by_week(year, plan))
     expect harvests.gathered(year, season.rolls()) == harvests_of(year)

@@ -5,6 +5,11 @@ import ./season { Season }
 import ./travelers { Stamp, Traveler }
 import ./years { Year }
 
+// The slower tests try the old four, and numbered years that are unlike them. 1535 lacks both
+// chaperones and has no winter harvest, 1650 lacks Sunshine, and both freeze. Everyone comes in 1742.
+pub const tried_years: List<Year> =
+  years.old_four + [Year.numbered(1535), Year.numbered(1650), Year.numbered(1742)]
+
 // Sends each week's travelers through the gate: in if they're queuing, and out if they're in town.
 pub fn play(year: Year, weeks: List<List<Traveler>>) -> Season {
   var season = Season(year)
@@ -75,7 +80,7 @@ pub table perfect_plan(year: Year) -> List<List<Traveler>> {
   :numbered(_) => dancers_plan(year)
 }
 
-fn dancers_plan(year: Year) -> List<List<Traveler>> {
+pub fn dancers_plan(year: Year) -> List<List<Traveler>> {
   var plan = List<List<Traveler>>()
   for _ in 0..year.week_count() {
     :send_through(crossers) = advise(play(year, plan)) else panic("the advice led to a dead end")
