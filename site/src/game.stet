@@ -19,7 +19,11 @@ pub live rolls = @season.rolls()
 pub live is_reading = @wants_almanac and @season.is_over()
 
 // Another tab may have begun a year in which the traveler who was called has no part.
-pub live at_desk = if @year.has(@called) { @called } else { Traveler.sunshine }
+pub live at_desk = if @year.has(@called) { @called } else { first_to_queue(@year) }
+
+fn first_to_queue(year: Year) -> Traveler {
+  year.cast().first_where(who => not who.follows_winter) else panic("every year has a queue")
+}
 
 pub fn call(who: Traveler) { @called = who }
 

@@ -84,7 +84,8 @@ view Month(harvest: Harvest) {
     for fault in @outcome.faults() {
       <figure>
         <figcaption>
-          <b>{chronicle.charge(fault.blame)}</b><p>{chronicle.evidence(harvest, fault)}</p>
+          <b>{chronicle.charge(fault.blame)}</b>
+          <p>{chronicle.evidence(harvest, fault, game.year)}</p>
         </figcaption>
         <Overlap season={game.season} meeting={fault.meeting}/>
       </figure>

@@ -3,7 +3,7 @@ import test_tabs { BrowserTab, css }
 import ../clerk { load, sit_down, weeks_drawn }
 import ../rules/harvests { Harvest }
 import ../rules/plain { Stay, Terms, harvests_of, stays_in, to_meet, to_part }
-import ../rules/playing { drawn_season }
+import ../rules/playing { drawn_season, tried_years }
 import ../rules/season { Season }
 import ../rules/travelers { Traveler }
 import ../rules/years { Year }
@@ -68,7 +68,12 @@ fn check_almanac(tab: BrowserTab, season: Season) {
   expect tab.count(css(".month figure")) == harvests.sum(harvest => findings(harvest, season).size)
   for harvest in harvests {
     for i, finding in findings(harvest, season) {
-      terms = if finding == :not_prevented { to_part(harvest) } else { to_meet(harvest) }
+      terms = if finding == :not_prevented {
+        to_part(harvest).in_year(season.year())
+      } else {
+        to_meet(harvest)
+      }
+
       check_figure(tab, ".of-{harvest.name} figure:nth-of-type({i + 1})", finding, terms, season)
     }
   }
@@ -78,7 +83,7 @@ fn check_almanac(tab: BrowserTab, season: Season) {
 
 test "drawn seasons show each harvest's pair, blame and weeks, in words and in charts" {
   set_time_limit(120s)
-  year = each(years.old_four)
+  year = each(tried_years)
   tab = sit_down()
   var seen = Set<(Harvest, Finding)>()
   for seed in 0..500 {

@@ -43,6 +43,7 @@ pub view Plate(quarter: Quarter) {
 }
 
 fn description(crops: [Harvest], good: [Harvest]) -> Text {
+  if crops.is_empty() { return "The valley" }
   sights =
     crops.map(harvest => "{if good.has(harvest) { "plenty of" } else { "no" }} {harvest.name}")
   "The valley, with {phrases.listed(sights)}"

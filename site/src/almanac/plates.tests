@@ -1,5 +1,6 @@
 import test_tabs { css }
 import ../clerk { finish }
+import ../rules/playing { play }
 
 test "the pictures show which harvests failed, and who stayed" with test_tabs {
   tab = finish([[:sunshine], [:blossom], [:mud], [:frost], [:snow], [:bees]])
@@ -10,4 +11,11 @@ test "the pictures show which harvests failed, and who stayed" with test_tabs {
     and tab.count(css(".plate.winter .resident")) == 0
   expect tab.attribute(css(".plate.spring"), "aria-label")
     == "The valley, with plenty of syrup and no trout"
+}
+
+test "a quarter with no harvest at stake shows just the valley" with test_tabs {
+  tab = clerk.sit_down()
+  clerk.load(tab, play(:numbered(1535), List.filled(7, [])))
+  tab.click("Read the almanac")
+  expect tab.attribute(css(".plate.winter"), "aria-label") == "The valley"
 }

@@ -2,7 +2,7 @@ import random
 import test_tabs { BrowserTab, css }
 import ../clerk { choose, load, sit_down, stamp, work }
 import ../rules/plain { Stay, begins_with, crossers_by_week, not_yet, stays_in, winning_plans }
-import ../rules/playing { drawn_season, play }
+import ../rules/playing { drawn_season, play, tried_years }
 import ../rules/travelers { Stamp }
 import ../rules/week { Week }
 import ../rules/years { Year }
@@ -125,7 +125,7 @@ fn obey(edit season: Season, words: Str) {
 
 test "a clerk who does just what the dancers say can still win, whatever was stamped first" {
   set_time_limit(120s)
-  year = each(years.old_four)
+  year = each(tried_years)
   plans = winning_plans(year)
   tab = sit_down()
   var rescues = 0
@@ -179,7 +179,7 @@ fn cost_of(plan: [Stay], week: Week) -> (Int, Int) {
 
 test "the dancers ask for no more than winning needs, whatever has been stamped" {
   set_time_limit(120s)
-  year = each(years.old_four)
+  year = each(tried_years)
   plans = winning_plans(year)
   tab = sit_down()
   var changes_seen = Set<Int>(), approvals = 0

@@ -4,9 +4,10 @@ import extra/data_table
 import ../art/emblems { Emblem }
 import ../art/figures { Face }
 import ../game
-import ../rules/harvests { Danger, Harvest, Need, at_stake, can_happen }
+import ../rules/harvests { Danger, Harvest, Need, as_told, at_stake, can_happen }
 import ../rules/meetings { Meeting }
 import ../rules/outlook { Outlook, outlook_for }
+import ../rules/years { Year }
 
 data Line { harvest: Harvest }
 Line is fields.Fields
@@ -59,7 +60,7 @@ view KeepApart(danger: Danger) {
 
   <div class="clash" class.lost={@count > danger.at_most}>
     if can_happen(danger.meeting, game.year) {
-      <Pair meeting={danger.meeting} terms={danger_terms(danger, @count)}/>
+      <Pair meeting={danger.meeting} terms={danger_terms(danger, game.year, @count)}/>
     } else {
       <small>"nobody this year"</small>
     }
@@ -76,9 +77,9 @@ view Pair(meeting: Meeting, terms: Str) {
   </div>
 }
 
-fn danger_terms(danger: Danger, count: Int) -> Text {
+fn danger_terms(danger: Danger, year: Year, count: Int) -> Text {
   if count > danger.at_most { return "met for {count.with_noun("week", "weeks")}" }
-  if danger.meeting.chaperone is some(who) { return "unless {who.title} is in" }
+  if as_told(danger.meeting, year).chaperone is some(who) { return "unless {who.title} is in" }
   if danger.at_most == 0 { return "always" }
   "{(danger.at_most - count).with_noun("week’s", "weeks’")} grace left"
 }

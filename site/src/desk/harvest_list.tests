@@ -1,5 +1,6 @@
 import test_tabs { css }
 import ../clerk { call, choose, sit_down, work }
+import ../rules/season { Season }
 import ../rules/travelers { Traveler }
 
 with test_tabs
@@ -53,4 +54,16 @@ test "two weeks' grace are counted down, and then the harvest is spoiled" {
     ("0 weeks’ grace left", "on course"),
     ("met for 3 weeks", "spoiled"),
   ]
+}
+
+test "a chaperone is offered only in a year when they come" {
+  tab = sit_down()
+  (barley, potatoes) = (3, 5)
+  clerk.load(tab, Season(:numbered(1535)))
+  expect tab.texts(css(".standing b"))[barley] == "Barley"
+  expect tab.texts(css(".standing b"))[potatoes] == "Potatoes"
+  expect [barley, potatoes].all(row => tab.texts(css(".clash small"))[row] == "always")
+  clerk.load(tab, Season(:numbered(1742)))
+  expect tab.texts(css(".clash small")).filter(terms => terms.starts_with("unless"))
+    == ["unless Snow is in", "unless North Wind is in"]
 }

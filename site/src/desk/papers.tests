@@ -1,6 +1,6 @@
 import test_tabs { BrowserTab, css }
 import ../clerk { call, load, sit_down, stamp, work }
-import ../rules/playing { drawn_season }
+import ../rules/playing { drawn_season, tried_years }
 import ../rules/season { Season }
 import ../rules/years { Year }
 
@@ -83,7 +83,7 @@ test "the warning that Mud will give up is in view on a laptop" {
 
 test "the stamps and their captions fit a laptop, whoever is at the desk in whichever week" {
   set_time_limit(120s)
-  year = each(years.old_four)
+  year = each(tried_years)
   tab = sit_down()
   tab.resize(1366, 768)
   for number in 1..=year.week_count() + 1 {
@@ -100,7 +100,10 @@ test "the stamps and their captions fit a laptop, whoever is at the desk in whic
 test "the tabs are all one size, however many travelers come" {
   set_time_limit(120s)
   tab = sit_down()
-  for year in years.old_four {
+  numbered = [8, 9, 10, 11, 12].filter_map(
+    size => years.numbered_years().first_where(year => year.cast().size == size)
+  )
+  for year in years.old_four + numbered {
     load(tab, Season(year))
     for width in [320, 390, 600, 920, 1366] {
       tab.resize(width, 800)
@@ -112,4 +115,12 @@ test "the tabs are all one size, however many travelers come" {
       expect boxes.all(box => box.height == boxes[0].height)
     }
   }
+}
+
+test "in a year without Sunshine, the first in the queue is at the desk" {
+  tab = sit_down()
+  load(tab, Season(:numbered(1650)))
+  expect tab.texts(css(".passport h2")) == ["Mud"]
+  tab.click("Admit")
+  expect tab.is_visible("Take back the stamp on Mud")
 }

@@ -27,7 +27,7 @@ view Note(letter: Letter, rolls: [Roll]) {
     <h3>"{letters.heading(letter.news)}: {letter.harvest.title}"</h3>
     <p>{letters.body(letter)}</p>
     <cite>{letters.sender(letter.harvest)}</cite>
-    <small>{letters.reason(letter, rolls)}</small>
+    <small>{letters.reason(letter, game.year, rolls)}</small>
   </article>
 }
 

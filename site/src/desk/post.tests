@@ -1,7 +1,7 @@
 import test_tabs { css }
 import ../clerk { load, sit_down, work }
 import ../rules/plain { harvests_of, stays_in, to_meet, to_part }
-import ../rules/playing { drawn_season }
+import ../rules/playing { drawn_season, tried_years }
 import ../rules/years { Year }
 
 with test_tabs
@@ -50,7 +50,7 @@ test "a complaint says whether time ran out or the travelers went" {
 
 test "each failed harvest brings one complaint, which names its meeting" {
   set_time_limit(120s)
-  year = each(years.old_four)
+  year = each(tried_years)
   tab = sit_down()
   for seed in 0..12 {
     season = drawn_season(year, seed)
@@ -59,7 +59,7 @@ test "each failed harvest brings one complaint, which names its meeting" {
     titles = tab.texts(css(".news-missed h3, .news-spoiled h3"))
     reasons = tab.texts(css(".news-missed small, .news-spoiled small"))
     for harvest in harvests_of(year) {
-      (need, danger) = (to_meet(harvest), to_part(harvest))
+      (need, danger) = (to_meet(harvest), to_part(harvest).in_year(year))
       (is_met, is_parted) = (need.are_kept(stays, last), danger.are_kept(stays, last))
       title = "A complaint: {harvest.title}"
       expect titles.count(other => other == title) == Int(not is_met or not is_parted)

@@ -1,5 +1,6 @@
 // Charts of who was in town in which week.
 import ../art/figures { Face }
+import ../rules/harvests { as_told }
 import ../rules/meetings { Meeting }
 import ../rules/season { Season }
 import ../rules/travelers { Traveler }
@@ -32,7 +33,9 @@ pub view Overlap(season: Season, meeting: Meeting) {
     <WeekNumbers season={season}/>
     <Stay season={season} who={meeting.first} marked={@weeks}/>
     <Stay season={season} who={meeting.second} marked={@weeks}/>
-    if meeting.chaperone is some(who) { <Stay season={season} who={who} marked={[]}/> }
+    if as_told(meeting, season.year()).chaperone is some(who) {
+      <Stay season={season} who={who} marked={[]}/>
+    }
   </div>
 }
 

@@ -1,7 +1,7 @@
 import test_tabs { css }
 import ../clerk { choose, load, sit_down, weeks_drawn, work }
 import ../rules/plain { not_yet, stays_in }
-import ../rules/playing { drawn_season }
+import ../rules/playing { drawn_season, tried_years }
 import ../rules/travelers { Place }
 import ../rules/years { Year }
 
@@ -70,7 +70,7 @@ fn place_of(who: Traveler, season: Season) -> Place {
 
 test "partway through a drawn season, the register, the papers and the view agree with its stamps" {
   set_time_limit(120s)
-  year = each(years.old_four)
+  year = each(tried_years)
   tab = sit_down()
   for last in 1..=year.week_count() {
     var season = drawn_season(year, last)

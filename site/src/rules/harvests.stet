@@ -83,6 +83,12 @@ pub fn can_happen(meeting: Meeting, year: Year) -> Bool {
   year.has(meeting.first) and year.has(meeting.second)
 }
 
+// The meeting as the page should tell it, with no word of a chaperone who doesn't come that year.
+pub fn as_told(meeting: Meeting, year: Year) -> Meeting {
+  has_chaperone = meeting.chaperone is some(who) and year.has(who)
+  if has_chaperone { meeting } else { Meeting { ..meeting, chaperone: none } }
+}
+
 pub type Blame = missed | not_prevented
 
 // A meeting that cost a harvest, with the weeks in which it did happen.

@@ -70,6 +70,11 @@ pub table to_part(harvest: Harvest) -> Terms {
   :weddings => Terms { first: :wind, second: :blossom, most: 0 }
 }
 
+// Nobody is told of a chaperone who has no part in the year.
+pub fn Terms.in_year(self, year: Year) -> Terms {
+  Terms { ..self, chaperone: if @chaperone is some(who) and year.has(who) { who } else { none } }
+}
+
 pub table harvests_of(year: Year) -> List<Harvest> {
   :gentle         => [:syrup, :trout, :honey, :barley, :apples, :potatoes, :weddings]
   :early          => [:syrup, :trout, :wool, :honey, :barley, :apples, :potatoes, :cabbages, :weddings]

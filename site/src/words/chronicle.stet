@@ -1,7 +1,8 @@
 // The almanac's account of the year that followed.
-import ../rules/harvests { Fault, Harvest, Outcome }
+import ../rules/harvests { Fault, Harvest, Outcome, as_told }
 import ../rules/season { Season }
 import ../rules/travelers { Traveler }
+import ../rules/years { Year }
 import ./phrases
 
 pub table Quarter | title: Str {
@@ -55,14 +56,14 @@ pub table charge(blame: harvests.Blame) -> Str {
   :not_prevented => "The meeting that should have been prevented"
 }
 
-pub fn evidence(harvest: Harvest, fault: Fault) -> Text {
+pub fn evidence(harvest: Harvest, fault: Fault, year: Year) -> Text {
   terms = match (fault.blame, harvest.danger().at_most) {
     (:missed, _) => "They needed {harvest.need().at_least.with_noun("week", "weeks")} together."
     (:not_prevented, 0) => "Even one week was too many."
     (:not_prevented, grace) => "More than {grace.with_noun("week", "weeks")} was too many."
   }
 
-  "{phrases.met(fault.meeting, fault.weeks)}. {terms}"
+  "{phrases.met(as_told(fault.meeting, year), fault.weeks)}. {terms}"
 }
 
 pub fn verdict(gathered: Int, at_stake: Int) -> Str {

@@ -1,8 +1,9 @@
 // What the villagers write to the clerk.
-import ../rules/harvests { Harvest }
+import ../rules/harvests { Harvest, as_told }
 import ../rules/meetings { Meeting }
 import ../rules/outlook { Letter, News }
 import ../rules/travelers { Roll }
+import ../rules/years { Year }
 import ./phrases
 
 pub table heading(news: News) -> Str {
@@ -37,11 +38,11 @@ pub fn body(letter: Letter) -> Str {
 }
 
 // The plain facts behind a letter that came at the end of the last of these weeks.
-pub fn reason(letter: Letter, rolls: [Roll]) -> Text {
+pub fn reason(letter: Letter, year: Year, rolls: [Roll]) -> Text {
   (need, danger) = (letter.harvest.need().meeting, letter.harvest.danger().meeting)
   match letter.news {
     :begun | :promised => "{phrases.met(need, need.weeks(rolls))}."
-    :warning | :spoiled => "{phrases.met(danger, danger.weeks(rolls))}."
+    :warning | :spoiled => "{phrases.met(as_told(danger, year), danger.weeks(rolls))}."
     :missed => why_missed(need, rolls)
   }
 }
