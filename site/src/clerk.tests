@@ -53,7 +53,17 @@ pub fn finish(weeks: List<List<Traveler>>) -> BrowserTab {
   tab
 }
 
+pub fn open_chooser(tab: BrowserTab) { tab.click(css(".masthead [aria-haspopup]")) }
+
 pub fn choose(tab: BrowserTab, year: Year) {
-  tab.click(css(".masthead [aria-haspopup]"))
-  tab.click(css(".year[data-year='{year}']"))
+  open_chooser(tab)
+  if year is :numbered(number) {
+    tab.type("Year’s number", "{number}")
+    tab.click("Open that year")
+  } else {
+    tab.click(css(".year[data-year='{year}']"))
+  }
 }
+
+// What the masthead calls the year that's on the desk.
+pub fn on_desk(tab: BrowserTab) -> Text { tab.texts(css(".masthead [aria-haspopup]"))[0] }

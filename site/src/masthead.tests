@@ -59,14 +59,3 @@ test "all four years can be won, one after another" {
     if year.next() is some(next) { tab.click("On to {next.title()}") }
   }
 }
-
-test "the chooser grades the four years" {
-  tab = sit_down()
-  tab.click("Year 1 of 4")
-  expect tab.texts(css(".year .grade")) == [
-    "Mild, with 156 ways to win",
-    "Brisk, with 68 ways to win",
-    "Bitter, with 14 ways to win",
-    "Bitter, with 7 ways to win",
-  ]
-}

@@ -29,6 +29,13 @@ pub fn Career.season_of(self, year: Year) -> Season {
   @shelf.first_where(season => season.year() == year) else Season(year)
 }
 
+// The numbered years that have been begun, in number order.
+pub fn Career.begun_numbered(self) -> List<Year> {
+  claim every year: Year { result.has(year) == (year is :numbered(_) and @season_of(year).is_begun()) }
+
+  numbered_years().filter(year => @season_of(year).is_begun())
+}
+
 pub fn Career.apply(edit self, change: Change) {
   // Nothing that's done in one year changes another year's stamps.
   claim every year: Year {

@@ -28,6 +28,9 @@ pub fn Season.weeks_left(self) -> Int { @year().week_count() - @past.size }
 
 pub fn Season.is_over(self) -> Bool { @weeks_left() == 0 }
 
+// Looking at a year doesn't begin it.
+pub fn Season.is_begun(self) -> Bool { not @past.is_empty() or @current.stamps.size > 0 }
+
 // Where a traveler is now. This week's stamps haven't moved anyone yet.
 pub fn Season.place(self, who: Traveler) -> Place { @current.before.place(who) }
 

@@ -1,0 +1,13 @@
+.stack { --gap: .6rem }
+.year { display: grid; grid-template-columns: 1fr auto; gap: .1rem .6rem; width: 100%; padding: .55rem .8rem; border: 2px solid var(--rule); border-radius: 6px; text-align: left; white-space: normal }
+.year:hover { background: var(--old-paper) }
+.year[aria-current="true"] { border-color: var(--red) }
+.year span { grid-column: 1 / -1 }
+.grade { color: var(--faded-ink); font-size: .88rem }
+.cast { display: flex; flex-wrap: wrap; gap: 2px }
+
+h3 { margin-top: .4rem }
+.lookup { display: flex; flex-direction: row; gap: .4rem }
+.lookup input { flex: 1; min-width: 0 }
+.refusal { color: var(--red) }
+.begun { max-height: 19rem; overflow-y: auto }
