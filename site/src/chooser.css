@@ -10,4 +10,6 @@ h3 { margin-top: .4rem }
 .lookup { display: flex; flex-direction: row; gap: .4rem }
 .lookup input { flex: 1; min-width: 0 }
 .refusal { color: var(--red) }
+.draws { display: flex; flex-wrap: wrap; gap: .4rem }
+.draws button { flex: 1 }
 .begun { max-height: 19rem; overflow-y: auto }

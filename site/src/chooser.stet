@@ -4,6 +4,7 @@ import widgets/dialog
 import ./art/figures { Face }
 import ./game
 import ./rules/annals { first_number, last_number }
+import ./rules/grades { Grade }
 import ./rules/harvests { at_stake, gathered }
 import ./rules/season { Season }
 import ./rules/years { Year, old_four, read_numbered, ways_to_win }
@@ -32,6 +33,13 @@ pub view YearChooser(on.close) {
       }
       <h3>"The parish annals"</h3>
       <NumberForm on.close={on.close()}/>
+      <div class="draws">
+        for grade in Grade.all {
+          <button on.click={if game.draw(grade) { on.close() }}>
+            "A {grade.name} year"
+          </button>
+        }
+      </div>
       if not @begun.is_empty() {
         <div class="stack begun" role="group" aria-label="Numbered years that you’ve begun">
           for year in @begun key year.name() {

@@ -1,6 +1,6 @@
 import test_tabs { BrowserTab, css }
-import ./clerk { choose, on_desk, open_chooser, sit_down, work }
-import ./rules/playing { perfect_plan }
+import ./clerk { choose, on_desk, open_chooser, save_of, sit_down, work }
+import ./rules/playing { perfect_plan, play }
 
 with test_tabs
 
@@ -83,4 +83,83 @@ test "one stamp begins the year on the desk" {
   tab.click("Delay")
   open_chooser(tab)
   expect listed(tab) == [("The Year 1000", "In week 1")]
+}
+
+fn ask_for(tab: BrowserTab, grade: Grade) {
+  open_chooser(tab)
+  tab.click("A {grade.name} year")
+}
+
+fn numbered_on_desk(tab: BrowserTab) -> Year {
+  read_numbered(on_desk(tab).replace("The Year ", "")) else panic("an old year is on the desk")
+}
+
+test "asking for a grade again and again draws a new year of it each time" {
+  set_time_limit(120s)
+  (grade, fewest, most) = each((Grade.bitter, 1, 19), (Grade.brisk, 20, 99), (Grade.mild, 100, 500))
+  tab = sit_down()
+  var drawn = Set<Year>()
+  for _ in 0..20 {
+    ask_for(tab, grade)
+    drawn.add(numbered_on_desk(tab))
+    work(tab, [[]])
+  }
+
+  expect drawn.size == 20 and drawn.keys().all(year => fewest <= ways_to_win(year) <= most)
+}
+
+fn bitter_years() -> List<Year> {
+  years.numbered_years().filter(year => ways_to_win(year) < 20)
+}
+
+const none_left = "There’s no other bitter year left to begin."
+
+test "the last bitter year is drawn, though it has been looked at, and then none is left" {
+  is_heard = each(true, false)
+  tab = sit_down()
+  last = bitter_years()[100]
+  shelf = bitter_years().map(year => if year == last { Season(year) } else { play(year, [[]]) })
+  tab.store(:local, "career", save_of(Season(:wet), shelf: shelf), is_heard: is_heard)
+  ask_for(tab, :bitter)
+  expect numbered_on_desk(tab) == last and not tab.is_visible(none_left)
+  saved = tab.stored(:local, "career")
+  ask_for(tab, :bitter)
+  expect tab.is_visible(none_left) and tab.stored(:local, "career") == saved
+}
+
+test "with every bitter year begun, the chooser and the almanac both say that none is left" {
+  tab = sit_down()
+  saved = save_of(
+    play(:frozen, perfect_plan(:frozen)),
+    shelf: bitter_years().map(year => play(year, [[]])),
+  )
+  tab.store(:local, "career", saved)
+  ask_for(tab, :bitter)
+  expect tab.is_visible(none_left) and listed(tab).size == bitter_years().size
+  tab.click("Dismiss")
+  tab.click("Close")
+  tab.click("Read the almanac")
+  tab.click("On to another bitter year")
+  expect tab.is_visible(none_left)
+    and tab.texts(css(".title-page h2")) == ["The Year the Gate Froze"]
+  expect tab.stored(:local, "career") == saved
+}
+
+test "the fourth year's almanac goes on to a bitter year of the annals" {
+  tab = sit_down()
+  clerk.load(tab, play(:frozen, perfect_plan(:frozen)))
+  tab.click("Read the almanac")
+  tab.click("On to another bitter year")
+  expect ways_to_win(numbered_on_desk(tab)) < 20 and tab.has_text(css(".gate-bar h2"), "Week 1 of")
+}
+
+test "drawing a year loses no stamps that couldn't be saved" {
+  tab = sit_down()
+  work(tab, [[]])
+  tab.set_storage_full(true)
+  choose(tab, :numbered(1742))
+  work(tab, [[], []])
+  ask_for(tab, :mild)
+  open_chooser(tab)
+  expect listed(tab) == [("The Year 1742", "In week 3")]
 }

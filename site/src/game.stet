@@ -1,6 +1,8 @@
 // The page's state, and everything that the clerk can do to it.
 import widgets/dialog
+import widgets/toasts
 import ./rules/career { Move }
+import ./rules/grades { Grade }
 import ./rules/years { Year }
 import ./rules/travelers { Stamp, Traveler }
 import ./save
@@ -65,6 +67,19 @@ pub action go_back(number: Int) {
 }
 
 pub fn turn_to(chosen: Year) { save.change(:turn_to(chosen)) }
+
+// Turns to a numbered year that hasn't been begun, and says whether there was one.
+pub fn draw(grade: Grade) -> Bool {
+  save.catch_up()
+  left = @career.left_to_draw(grade)
+  if left.is_empty() {
+    toasts.show("There’s no other {grade.name} year left to begin.")
+    return false
+  }
+
+  turn_to(left[Random.below(left.size)])
+  true
+}
 
 pub action start_over() {
   skip if running

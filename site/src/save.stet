@@ -30,6 +30,12 @@ pub fn change(wanted: Change) {
   @last_seen = Storage.get(:local, save_key)
 }
 
+// Takes in whatever other tabs have saved while this one was asleep.
+pub fn catch_up() {
+  look_over()
+  @slot.read_again()
+}
+
 fn look_over() {
   stored = Storage.get(:local, save_key)
   if stored == @last_seen { return }

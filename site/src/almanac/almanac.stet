@@ -17,11 +17,16 @@ pub view Almanac() {
       <Register season={game.season}/>
       <StampLog/>
     </section>
-    if game.year.next() is some(next) {
-      <footer>
+    <footer>
+      if game.year.next() is some(next) {
         <button class="brass" on.click={game.turn_to(next)}>"On to {next.title()}"</button>
-      </footer>
-    }
+      } else {
+        grade = game.year.grade()
+        <button class="brass" on.click={_ = game.draw(grade)}>
+          "On to another {grade.name} year"
+        </button>
+      }
+    </footer>
   </article>
 }
 

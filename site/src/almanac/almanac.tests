@@ -72,3 +72,14 @@ test "a stamp that replaced another is listed when it was given" {
   tab.click("Read the almanac")
   expect tab.texts(css(".given .entry")) == ["Admitted Mud", "Admitted Sunshine"]
 }
+
+test "a numbered year that passes unstamped gathers nothing, and names each missed meeting" {
+  tab = clerk.sit_down()
+  clerk.choose(tab, :numbered(1742))
+  clerk.work(tab, List.filled(7, []))
+  tab.click("Read the almanac")
+  expect tab.texts(css(".score")) == ["0 of 11 harvests gathered"]
+  expect tab.texts(css(".failed figcaption b")) == List.filled(11, "The meeting that was missed")
+  expect tab.texts(css(".of-flour figcaption p"))
+    == ["North Wind and Rain never met. They needed 1 week together."]
+}

@@ -212,3 +212,16 @@ test "the dancers ask for no more than winning needs, whatever has been stamped"
 
   expect approvals > 0 and [0, 1, 2].all(count => changes_seen.has(count))
 }
+
+test "a clerk who does just what the dancers say wins a numbered year, and is offered another" {
+  set_time_limit(120s)
+  (number, total, grade) = each((1000, 7, "mild"), (1742, 11, "bitter"), (1999, 8, "brisk"))
+  year = years.read_numbered("{number}") else panic("it's in the annals")
+  tab = sit_down()
+  choose(tab, year)
+  for _ in 0..year.week_count() { work(tab, [orders_in(ask(tab)).map(order => order.0)]) }
+  tab.click("Read the almanac")
+  expect tab.texts(css(".title-page h2")) == ["The Year {number}"]
+  expect tab.texts(css(".score")) == ["{total} of {total} harvests gathered"]
+  expect tab.texts(css(".almanac > footer button")) == ["On to another {grade} year"]
+}

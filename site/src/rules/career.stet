@@ -1,5 +1,6 @@
 // The season on the desk, and those of other years that have been put aside.
 import json { Json }
+import ./grades { Grade }
 import ./season { Season, StampBook }
 import ./travelers { Stamp, Traveler }
 import ./years { Year, numbered_years, old_four }
@@ -34,6 +35,17 @@ pub fn Career.begun_numbered(self) -> List<Year> {
   claim every year: Year { result.has(year) == (year is :numbered(_) and @season_of(year).is_begun()) }
 
   numbered_years().filter(year => @season_of(year).is_begun())
+}
+
+// The years that asking for a grade may draw.
+pub fn Career.left_to_draw(self, grade: Grade) -> List<Year> {
+  claim every year: Year {
+    result.has(year) == (year is :numbered(_) and year.grade() == grade and year != @season.year() and not @season_of(year).is_begun())
+  }
+
+  numbered_years().filter(
+    year => year.grade() == grade and year != @season.year() and not @season_of(year).is_begun()
+  )
 }
 
 pub fn Career.apply(edit self, change: Change) {
