@@ -5,9 +5,12 @@ import ./almanac/almanac { Almanac }
 import ./desk/desk { Desk }
 import ./desk/keys
 import ./game
+import ./link { BrowserCopier, Copier }
 import ./masthead { Masthead }
 import ./rules/career { Career }
 import ./save
+
+with Copier = BrowserCopier {}
 
 // No handler tears up stamps without asking, whether it starts a year over or goes back in one.
 claim before Career.start_over(_, _) { dialog.confirm returned true }

@@ -2,6 +2,7 @@
 import icons { Icon }
 import ./chooser { YearChooser }
 import ./game
+import ./link { CopyLink }
 import ./regulations { Regulations }
 import ./rules/years { Year, old_four }
 
@@ -14,6 +15,10 @@ pub view Masthead() {
     <button class="small" aria-haspopup="dialog" on.click={@is_choosing = true}>
       <Icon name={icons.calendar_days}/>{label(game.year)}
     </button>
+    if game.year is :numbered(_) and not game.is_reading {
+      <span class="grade">"A {game.year.grade().name} year"</span>
+      <CopyLink class="small" year={game.year}/>
+    }
     <button class="small" disabled={not game.season.is_begun()} on.click={game.start_over()}>
       "Start over"
     </button>

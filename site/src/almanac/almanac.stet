@@ -2,6 +2,7 @@
 import ../art/emblems { Emblem }
 import ../desk/register { Overlap, Register }
 import ../game
+import ../link { CopyLink }
 import ../rules/harvests { Harvest, at_stake, gathered }
 import ../words/chronicle { Quarter }
 import ../words/phrases
@@ -42,7 +43,10 @@ view TitlePage() {
       <p class="verdict">
         "{chronicle.verdict(@good.size, @total)} {chronicle.dancers_word(game.season)}"
       </p>
-      <footer><button on.click={game.close_almanac()}>"Back to the desk"</button></footer>
+      <footer>
+        <button on.click={game.close_almanac()}>"Back to the desk"</button>
+        if game.year is :numbered(_) { <CopyLink year={game.year}/> }
+      </footer>
     </div>
     <WheelOfTheYear/>
   </header>
