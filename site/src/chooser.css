@@ -1,4 +1,6 @@
 .stack { --gap: .6rem }
+.chooser { width: 58rem; max-width: calc(100% - 2rem) }
+.shelves { display: grid; grid-template-columns: repeat(auto-fit, minmax(min(20rem, 100%), 1fr)); align-items: start; gap: 1.2rem }
 .year { display: grid; grid-template-columns: 1fr auto; gap: .1rem .6rem; width: 100%; padding: .55rem .8rem; border: 2px solid var(--rule); border-radius: 6px; text-align: left; white-space: normal }
 .year:hover { background: var(--old-paper) }
 .year[aria-current="true"] { border-color: var(--red) }
@@ -6,10 +8,9 @@
 .grade { color: var(--faded-ink); font-size: .88rem }
 .cast { display: flex; flex-wrap: wrap; gap: 2px }
 
-h3 { margin-top: .4rem }
 .lookup { display: flex; flex-direction: row; gap: .4rem }
 .lookup input { flex: 1; min-width: 0 }
 .refusal { color: var(--red) }
 .draws { display: flex; flex-wrap: wrap; gap: .4rem }
 .draws button { flex: 1 }
-.begun { max-height: 19rem; overflow-y: auto }
+.begun { max-height: 21rem; overflow-y: auto }

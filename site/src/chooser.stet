@@ -17,39 +17,56 @@ const blurbs = [
 ]
 
 pub view YearChooser(on.close) {
-  live begun = game.career.begun_numbered()
-
-  <dialog.Dialog aria-label="Choose a year" on.close={on.close()}>
+  <dialog.Dialog class="chooser" aria-label="Choose a year" on.close={on.close()}>
     <div class="stack">
       <h2>"Choose a year"</h2>
-      <p>"Every harvest can be saved in each of them. A year that you leave keeps its stamps."</p>
-      for i, year in old_four key i {
-        <Choice year={year} title="{i + 1}. {year.title()}" on.close={on.close()}>
-          <span>{blurbs[i]}</span>
-          <span class="cast">
-            for who in year.cast() { <Face who={who}/> }
-          </span>
-        </Choice>
-      }
-      <h3>"The parish annals"</h3>
-      <NumberForm on.close={on.close()}/>
-      <div class="draws">
-        for grade in Grade.all {
-          <button on.click={if game.draw(grade) { on.close() }}>
-            "A {grade.name} year"
-          </button>
-        }
+      <p>
+        "There are four with names, and a thousand with numbers. Every harvest can be saved in each of them. A year that you leave keeps its stamps."
+      </p>
+      <div class="shelves">
+        <OldFour on.close={on.close()}/>
+        <Annals on.close={on.close()}/>
       </div>
-      if not @begun.is_empty() {
-        <div class="stack begun" role="group" aria-label="Numbered years that you’ve begun">
-          for year in @begun key year.name() {
-            <Choice year={year} title={year.title()} on.close={on.close()}/>
-          }
-        </div>
-      }
       <button on.click={on.close()}>"Close"</button>
     </div>
   </dialog.Dialog>
+}
+
+view OldFour(on.close) {
+  <div class="stack">
+    for i, year in old_four key i {
+      <Choice year={year} title="{i + 1}. {year.title()}" on.close={on.close()}>
+        <span>{blurbs[i]}</span>
+        <span class="cast">
+          for who in year.cast() { <Face who={who}/> }
+        </span>
+      </Choice>
+    }
+  </div>
+}
+
+view Annals(on.close) {
+  live begun = game.career.begun_numbered()
+
+  <div class="stack">
+    <h3>"The parish annals"</h3>
+    <NumberForm on.close={on.close()}/>
+    <p>"Or draw one that you haven’t begun:"</p>
+    <div class="draws">
+      for grade in Grade.all {
+        <button on.click={if game.draw(grade) { on.close() }}>
+          "A {grade.name} year"
+        </button>
+      }
+    </div>
+    if not @begun.is_empty() {
+      <div class="stack begun" role="group" aria-label="Numbered years that you’ve begun">
+        for year in @begun key year.name() {
+          <Choice year={year} title={year.title()} on.close={on.close()}/>
+        }
+      </div>
+    }
+  </div>
 }
 
 view Choice(year: Year, title: Str, children: view(), on.close) {
@@ -85,6 +102,9 @@ view NumberForm(on.close) {
     on.close()
   }
 
+  if @is_refused {
+    <p class="refusal" role="alert">"Type a whole number from {first_number} to {last_number}."</p>
+  }
   <form class="lookup" on.submit={open()}>
     <input
       aria-label="Year’s number"
@@ -97,9 +117,6 @@ view NumberForm(on.close) {
     />
     <button>"Open that year"</button>
   </form>
-  if @is_refused {
-    <p class="refusal" role="alert">"Type a whole number from {first_number} to {last_number}."</p>
-  }
 }
 
 fn progress(season: Season) -> Text {

@@ -163,3 +163,15 @@ test "drawing a year loses no stamps that couldn't be saved" {
   open_chooser(tab)
   expect listed(tab) == [("The Year 1742", "In week 3")]
 }
+
+test "a laptop shows the annals without scrolling, and a phone fits them" {
+  tab = sit_down()
+  begun = bitter_years()[..30].map(year => play(year, [[]]))
+  tab.store(:local, "career", save_of(Season(:wet), shelf: begun))
+  tab.resize(1366, 768)
+  open_chooser(tab)
+  boxes = tab.bounding_boxes(css(".lookup, .draws, .begun"))
+  expect boxes.size == 3 and boxes.all(box => box.y >= 0.0 and box.y + box.height <= 768.0)
+  tab.resize(360, 740)
+  expect not tab.overflows_horizontally(css(".chooser"))
+}
