@@ -54,6 +54,7 @@ h1, h2, h3, h4, p { margin: 0 }
 dialog { background: var(--paper); color: var(--ink) }
 :is(dialog, .almanac) button:not([class]) { border: 1px solid var(--rule); background: var(--old-paper) }
 .toast { border: 2px solid var(--red); background: var(--gold); color: var(--ink); box-shadow: var(--lifted) }
+.toast > span { max-height: 30vh; overflow-y: auto }
 
 /* These are the buttons that sit straight on the wood. */
 :is(.masthead, .levers, .stamps) button:not(.plain, .brass) { border: 1px solid #8a6f55; background: none; box-shadow: none; color: var(--paper) }

@@ -2,6 +2,7 @@ import json
 import test_tabs { css }
 import ./clerk { choose, sit_down, work }
 import ./rules/playing { perfect_plan, play }
+import ./rules/years { Year }
 
 with test_tabs
 
@@ -44,10 +45,11 @@ test "a save from the first release still loads" {
 
 test "the fullest desk and its almanac fit a phone" {
   set_time_limit(120s)
+  year = each(Year.wet, Year.numbered(1742))
   tab = sit_down()
   tab.resize(360, 740)
-  choose(tab, :wet)
-  work(tab, perfect_plan(:wet))
+  choose(tab, year)
+  work(tab, perfect_plan(year))
   expect not tab.overflows_horizontally(css("html"))
   tab.click("Read the almanac")
   expect not tab.overflows_horizontally(css("html"))

@@ -132,10 +132,30 @@ fn runs_in_the_wet_year() -> List<(Season, List<Text>)> {
   ]
 }
 
+fn runs_in_a_numbered_year() -> List<(Season, List<Text>)> {
+  numbered = Year.numbered(1742)
+  [
+    (
+      Season(numbered),
+      [
+        "Copy link", "a", "g", "Start over", "Tear them up", "The Year 1742", "Open that year",
+        css("[data-year='1650']"), "The Year 1650", "A bitter year", "g", "Start over",
+        "Tear them up",
+      ],
+    ),
+    (
+      play(numbered, perfect_plan(numbered)),
+      ["Read the almanac", "Copy link", "On to another bitter year", "d", "g"],
+    ),
+  ]
+}
+
 test "no button or key in one year changes another year's stamps" {
   set_time_limit(120s)
-  (start, presses) = each(runs_in_the_wet_year())
-  others = [Year.gentle, Year.early, Year.frozen].map(other => play(other, perfect_plan(other)))
+  (start, presses) = each(runs_in_the_wet_year() + runs_in_a_numbered_year())
+  others = [Year.gentle, Year.early, Year.frozen, Year.numbered(1650)].map(
+    other => play(other, perfect_plan(other))
+  )
   tab = sit_down()
   tab.store(
     :local,

@@ -1,9 +1,9 @@
 import json
 import random
 import test_tabs { BrowserTab, css }
-import ./clerk { choose, sit_down, stamp, work }
+import ./clerk { choose, on_desk, sit_down, stamp, work }
 import ./rules/career { Career }
-import ./rules/playing { drawn_season, perfect_plan, play, reopened }
+import ./rules/playing { drawn_season, perfect_plan, play, reopened, tried_years }
 import ./rules/season { Season, StampBook }
 import ./rules/travelers { Stamp, Traveler }
 import ./rules/week { Refusal, Week }
@@ -51,6 +51,40 @@ test "a refused stamp costs only its own week and those after it" {
   expect tab.stored(:local, "career.unread") == save_with_early_bees()
 }
 
+// The Gentle Year is won and on the desk. The Year 1742 is in week 4, and its week 2 admits Frost.
+fn save_with_frost_admitted() -> Text {
+  `{"season":`
+    + json.encode(play(:gentle, perfect_plan(:gentle)))
+    + `,"shelf":[{"year":"1742","past":[[["sunshine","admit"]],[["frost","admit"]],[]],"current":[]}]}`
+}
+
+test "a link to a numbered year with a refused stamp opens it as it's rescued" {
+  tab = sit_down()
+  tab.store(:local, "career", save_with_frost_admitted(), is_heard: false)
+  tab.visit("/?year=1742")
+  expect on_desk(tab) == "The Year 1742" and tab.is_visible("Week 2 of 7")
+  expect tab.count(css(".dot")) == 0 and tab.texts(css(".in-town .name")).has("Sunshine")
+  expect notices(tab) == [refusal_notice("The Year 1742 reopens at week 2.")]
+  expect tab.stored(:local, "career.unread") == save_with_frost_admitted()
+  clerk.open_chooser(tab)
+  expect tab.texts(css("[data-year=gentle] i")) == ["7 of 7 harvests"]
+}
+
+test "every year can be begun, and each keeps its own stamps" {
+  set_time_limit(120s)
+  shelf = years.numbered_years().map(year => play(year, [[], []]))
+  tab = open_with(clerk.save_of(Season(:gentle), shelf: shelf))
+  choose(tab, :numbered(1742))
+  work(tab, [[]])
+  tab.reload()
+  expect tab.is_visible("Week 4 of 7") and notices(tab).is_empty()
+  stored = json.decode<Career>(tab.stored(:local, "career") else "")
+  expect shelf
+      .filter(season => stored.season_of(season.year()) != season)
+      .map(season => season.year())
+    == [:numbered(1742)]
+}
+
 test "the notice names the years that were cut short, though they aren't on the desk" {
   tab = open_with(
     `{"season":{"year":"wet","past":[[["sunshine","admit"]],[]],"current":[["mud","admit"]]},"shelf":[`
@@ -68,7 +102,14 @@ test "the notice names the years that were cut short, though they aren't on the 
 }
 
 test "text that isn't a save begins a new game, and a notice says so" {
-  text = each("not a save", "", "null", save_with_early_bees().replace("snow", "sleet"))
+  text = each(
+    "not a save",
+    "",
+    "null",
+    save_with_early_bees().replace("snow", "sleet"),
+    save_with_frost_admitted().replace("1742", "2000"),
+    save_with_frost_admitted().replace("1742", "999"),
+  )
   tab = open_with(text)
   expect tab.is_visible("Week 1 of 6") and notices(tab) == [unreadable_notice]
   tab.click("Dismiss")
@@ -153,6 +194,23 @@ test "the notice is in view, and covers neither the stamps nor the gate" {
   expect tab.bounding_boxes(css(".stamps, .gate-bar")).all(box => not box.overlaps(notice))
 }
 
+test "a notice that names hundreds of years stays within the window" {
+  (width, height) = each((1366, 768), (360, 740))
+  books = years.numbered_years()[..200].map(year => StampBook {
+    year,
+    past: [],
+    current: Map.of([Traveler.frost], who => (who, Stamp.admit)),
+  })
+
+  tab = open_with(
+    `{"season":` + json.encode(Season(:gentle)) + `,"shelf":` + json.encode(books) + "}"
+  )
+  tab.resize(width, height)
+  notice = tab.bounding_box(css(".toast"))
+  expect 0.0 <= notice.y and notice.y + notice.height <= F64(height)
+  expect notices(tab)[0].split_text("reopens at week 1.").list().size == 201
+}
+
 // Each stamp that a week would refuse for this reason, beside those that it has.
 fn refused_in(week: Week, reason: Refusal) -> List<(Traveler, Stamp)> {
   Traveler.all
@@ -192,7 +250,7 @@ test "each year of a drawn save keeps just the weeks before its first refused st
     var books = List<StampBook>()
     var expected = List<Season>()
     var news = List<Text>()
-    for year in years.old_four {
+    for year in tried_years {
       var season = drawn_season(year, seed)
       if reason != :season_over { season.go_back(2 + rng.below(10)) }
       (book, first) = damage(season, reason, edit rng)
@@ -209,23 +267,24 @@ test "each year of a drawn save keeps just the weeks before its first refused st
       )
     }
 
-    on_desk = books.remove(seed % 4)
+    at = seed % tried_years.size
+    desk_book = books.remove(at)
     rng.shuffle(edit books)
-    text = `{"season":` + json.encode(on_desk) + `,"shelf":` + json.encode(books) + "}"
+    text = `{"season":` + json.encode(desk_book) + `,"shelf":` + json.encode(books) + "}"
     tab.store(:local, "career", text)
     tab.reload()
-    expect tab.is_visible("Year {seed % 4 + 1} of 4")
+    expect on_desk(tab) == if at < 4 { "Year {at + 1} of 4" } else { "The Year {tried_years[at]}" }
     expect notices(tab) == if news.is_empty() { [] } else { [refusal_notice(news.join(" "))] }
 
     // Turning to another year saves them all.
-    choose(tab, years.old_four[(seed + 1) % 4])
+    choose(tab, tried_years[(at + 1) % tried_years.size])
     loaded = json.decode<Career>(tab.stored(:local, "career") else "")
-    expect years.old_four.map(year => json.encode(loaded.season_of(year)))
+    expect tried_years.map(year => json.encode(loaded.season_of(year)))
       == expected.map(season => json.encode(season))
     expect tab.stored_keys(:local).any(key => tab.stored(:local, key) == text)
       == not news.is_empty()
     for key in tab.stored_keys(:local) { tab.store(:local, key, none) }
   }
 
-  expect years_cut.size == 4
+  expect years_cut.size == tried_years.size
 }

@@ -124,3 +124,22 @@ test "in a year without Sunshine, the first in the queue is at the desk" {
   tab.click("Admit")
   expect tab.is_visible("Take back the stamp on Mud")
 }
+
+test "the stamps' captions fit a laptop under the annals' longest last call" {
+  var longest = Season(:gentle), most_letters = 0
+  for year in years.numbered_years() {
+    var season = Season(year)
+    while not season.is_over() {
+      letters = phrases.names(year.cast().filter(who => season.current.is_last_call(who))).size
+      if letters > most_letters { (longest, most_letters) = (copy season, letters) }
+      season.open_gate()
+    }
+  }
+
+  tab = sit_down()
+  tab.resize(1366, 768)
+  load(tab, longest)
+  for who in longest.all_in(:town) { stamp(tab, who, "Expel") }
+  expect tab.has_text(css(".last-call"), "Sunshine, Mud, Seedlings, Rain and Lambs")
+  expect foot_of_stamps(tab) <= 768.0
+}

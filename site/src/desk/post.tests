@@ -2,7 +2,6 @@ import test_tabs { css }
 import ../clerk { load, sit_down, work }
 import ../rules/plain { harvests_of, stays_in, to_meet, to_part }
 import ../rules/playing { drawn_season, tried_years }
-import ../rules/years { Year }
 
 with test_tabs
 
