@@ -8,7 +8,9 @@ import ./rules/years { Year }
 pub fn sit_down() -> BrowserTab { open_tab("/") }
 
 // The text of a save that has this season on the desk.
-pub fn save_of(season: Season, shelf: [Season] = []) -> Text { `{"season":` + json.encode(season) + `,"shelf":` + json.encode(shelf) + "}" }
+pub fn save_of(season: Season, shelf: [Season] = []) -> Text {
+  `{"season":` + json.encode(season) + `,"shelf":` + json.encode(shelf) + "}"
+}
 
 // Puts a season on the desk, as if another tab had played it.
 pub fn load(tab: BrowserTab, season: Season) { tab.store(:local, "career", save_of(season)) }

@@ -13,16 +13,23 @@ pub type Number = Int where first_number <= it <= last_number
 const record: Str = embed "annals.txt"
 
 // The build reads the record, and stops at any line that's out of a charter's bounds.
-const all_charters = read_record(record.lines())
+const whole = Annals(record.lines())
 
-pub fn charter_of(number: Number) -> read Charter { all_charters[number - first_number] }
+// A proof knows the claims of a large constant's own type, and not those of a bare list's items.
+type Annals { charters: List<Charter> }
+  claim @charters.size == last_number - first_number + 1
 
-fn read_record(lines: [Str]) -> List<Charter> {
-  List.filled_by(
+fn Annals.new(lines: [Str]) -> Annals {
+  charters = List.filled_by(
     last_number - first_number + 1,
     i => read_line(lines[i], first_number + i) else panic("line {i + 1} can't be read"),
   )
+  Annals { charters }
 }
+
+fn Annals.charter(self, number: Number) -> read Charter { @charters[number - first_number] }
+
+pub fn charter_of(number: Number) -> read Charter { whole.charter(number) }
 
 fn read_line(line: Str, number: Int) -> Charter? {
   words = line.words().list()
@@ -30,7 +37,7 @@ fn read_line(line: Str, number: Int) -> Charter? {
   var limits = List<Size>(), arrivals = List<Arrival>()
   for digit in words[1].bytes { limits.push(Size(try digit.to_digit(10))) }
   for word in words[2..14] { arrivals.push(try read_arrival(word)) }
-  Charter { limits, arrivals, ways: try Ways.of(try words[14].to_int()) }
+  Charter.of(limits, arrivals, try Ways.of(try words[14].to_int()))
 }
 
 fn read_arrival(word: Str) -> Arrival? {

@@ -3,7 +3,7 @@ import json { Json }
 import ./grades { Grade }
 import ./season { Season, StampBook }
 import ./travelers { Stamp, Traveler }
-import ./years { Year, numbered_years, old_four }
+import ./years { Year, all_years, numbered_years }
 
 // Other files can't write the fields, so a season changes only in the ways below.
 pub type Career { pub readonly season: Season, shelf: List<Season> = [] }
@@ -32,7 +32,9 @@ pub fn Career.season_of(self, year: Year) -> Season {
 
 // The numbered years that have been begun, in number order.
 pub fn Career.begun_numbered(self) -> List<Year> {
-  claim every year: Year { result.has(year) == (year is :numbered(_) and @season_of(year).is_begun()) }
+  claim every year: Year {
+    result.has(year) == (year is :numbered(_) and @season_of(year).is_begun())
+  }
 
   numbered_years().filter(year => @season_of(year).is_begun())
 }
@@ -40,7 +42,11 @@ pub fn Career.begun_numbered(self) -> List<Year> {
 // The years that asking for a grade may draw.
 pub fn Career.left_to_draw(self, grade: Grade) -> List<Year> {
   claim every year: Year {
-    result.has(year) == (year is :numbered(_) and year.grade() == grade and year != @season.year() and not @season_of(year).is_begun())
+    result.has(year)
+      == (year is :numbered(_)
+        and year.grade() == grade
+        and year != @season.year()
+        and not @season_of(year).is_begun())
   }
 
   numbered_years().filter(
@@ -134,5 +140,5 @@ pub fn CareerBook.rescue(self) -> (Career, List<Year>) {
   claim every year: Year { result.1.has(year) == @is_cut_short(year) }
 
   career = Career { season: @season.replay().0, shelf: @shelf.map(book => book.replay().0) }
-  (career, (old_four + numbered_years()).filter(year => @is_cut_short(year)))
+  (career, all_years().filter(year => @is_cut_short(year)))
 }

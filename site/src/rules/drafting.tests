@@ -125,7 +125,11 @@ fn sound_casts() -> List<List<Traveler>> {
       1 << Traveler.all.size,
       bits => Traveler.all.filter(who => (bits >> Int(who)) % 2 == 1),
     )
-    .filter(cast => is_sound_cast(cast))
+    .filter(cast => is_sound_cast(Traveler.all.map(who => if cast.has(who) {
+      Arrival.wintering
+    } else {
+      Arrival.absent
+    })))
 }
 
 // Each year aims at a drawn grade. It tries a drawn cast and season for a while, and then another.

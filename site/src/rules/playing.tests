@@ -6,7 +6,8 @@ import ./travelers { Stamp, Traveler }
 import ./years { Year }
 
 // The slower tests try the old four, and numbered years that are unlike them. 1535 lacks both
-// chaperones and has no winter harvest, 1650 lacks Sunshine, and both freeze. Everyone comes in 1742.
+// chaperones and has no winter harvest, 1650 lacks Sunshine, and both freeze. Everyone comes in
+// 1742.
 pub const tried_years: List<Year> =
   years.old_four + [Year.numbered(1535), Year.numbered(1650), Year.numbered(1742)]
 

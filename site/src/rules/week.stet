@@ -188,6 +188,7 @@ pub fn Week.with_stamps(self, stamps: Map<Traveler, Stamp>) -> Week? {
     week.stamp(who, stamp) catch _ { return none }
   }
 
+  proof same_stamps_need_same_room(@before, week.stamps, stamps)
   week
 }
 
@@ -262,5 +263,16 @@ proof fn part_needs_less_room(
     Int(who),
     other => other != who and needs_gate(roll.place(other), whole.get(other)),
     other => needs_gate(roll.place(other), whole.get(other)),
+  )
+}
+
+proof fn same_stamps_need_same_room(roll: Roll, a: Map<Traveler, Stamp>, b: Map<Traveler, Stamp>) {
+  require every who: Traveler { a.get(who) == b.get(who) }
+  claim crossing_count(roll, a) == crossing_count(roll, b)
+
+  count_same(
+    Traveler.all,
+    who => needs_gate(roll.place(who), a.get(who)),
+    who => needs_gate(roll.place(who), b.get(who)),
   )
 }

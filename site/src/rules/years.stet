@@ -12,7 +12,18 @@ pub const old_four: List<Year> = [:gentle, :early, :wet, :frozen]
 pub fn numbered_years() -> List<Year> {
   claim every year: Year { result.has(year) == (year is :numbered(_)) }
 
-  List.filled_by(last_number - first_number + 1, i => Year.numbered(first_number + i))
+  all = List.filled_by(last_number - first_number + 1, i => Year.numbered(first_number + i))
+  prove every year: Year {
+    if year is :numbered(number) { all[number - first_number] == year }
+  }
+
+  all
+}
+
+pub fn all_years() -> List<Year> {
+  claim every year: Year { result.has(year) }
+
+  old_four + numbered_years()
 }
 
 // Reads a year's four digits, and nothing else.
@@ -92,7 +103,7 @@ table visa_weeks(year: Year, who: Traveler) -> (Int, Int)? {
 }
 
 table is_wintering(year: Year, who: Traveler) -> Bool {
-  :numbered(number)         | _                            => charter_of(number).arrivals[Int(who)] == :wintering
+  :numbered(number)         | _                            => charter_of(number).is_wintering(who)
   _                         | :frost or :snow or :evenings => true
   :early or :wet or :frozen | :wolf                        => true
   :wet or :frozen           | :wind                        => true
@@ -133,6 +144,8 @@ pub fn Year.visa(self, who: Traveler) -> Visa? {
   }
 
   (first, last) = try visa_weeks(self, who)
+  prove 1 <= first <= last <= @week_count() by { cases self }
+  prove @gate_limit(first) > 0 by { cases self }
   Visa { first, last }
 }
 
@@ -158,6 +171,8 @@ pub fn Year.first_place(self, who: Traveler) -> Place {
   claim (result == :queue) == (@visa(who) is not none)
   claim if who.follows_winter { result != :queue } else { result != :town }
 
+  prove if is_wintering(self, who) { who.follows_winter } by { cases self }
+  prove if @visa(who) is not none { not who.follows_winter } by { cases self }
   if is_wintering(self, who) { :town } else if @visa(who) is none { :gone } else { :queue }
 }
 

@@ -19,7 +19,7 @@ test "every numbered year keeps within the annals' bounds" {
 }
 
 test "no two years are alike, even in the weeks when their visas can be used" {
-  all = old_four + numbered_years()
+  all = all_years()
   kinds = all.map(
     year => (year.cast(), gate_limits(year), year.cast().map(who => year.weeks_to_admit(who)))
   )
@@ -36,7 +36,7 @@ test "the annals are varied" {
 }
 
 test "every year's name reads back, and the old four's are as they always were" {
-  for year in old_four + numbered_years() { expect json.decode<Year>(json.encode(year)) == year }
+  for year in all_years() { expect json.decode<Year>(json.encode(year)) == year }
   expect json.encode(old_four) == `["gentle","early","wet","frozen"]`
   expect json.encode(Year.numbered(1742)) == `"1742"`
 }
