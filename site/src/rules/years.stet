@@ -144,8 +144,8 @@ pub fn Year.visa(self, who: Traveler) -> Visa? {
   }
 
   (first, last) = try visa_weeks(self, who)
-  prove 1 <= first <= last <= @week_count() by { cases self }
-  prove @gate_limit(first) > 0 by { cases self }
+  prove 1 <= first <= last <= @week_count()
+  prove @gate_limit(first) > 0
   Visa { first, last }
 }
 
@@ -171,8 +171,6 @@ pub fn Year.first_place(self, who: Traveler) -> Place {
   claim (result == :queue) == (@visa(who) is not none)
   claim if who.follows_winter { result != :queue } else { result != :town }
 
-  prove if is_wintering(self, who) { who.follows_winter } by { cases self }
-  prove if @visa(who) is not none { not who.follows_winter } by { cases self }
   if is_wintering(self, who) { :town } else if @visa(who) is none { :gone } else { :queue }
 }
 
