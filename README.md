@@ -6,9 +6,9 @@ are then in town spend the week together. Each harvest needs one meeting, and ma
 another. The villagers write to say how you're doing, and an illustrated almanac tells the year that
 followed.
 
-There are four years to play, of six to eight weeks. You can go back to any week, or ask the dancers
-for a hint. The keys are A, E and D to stamp, N for the next traveler and G for the gate. Your stamps
-are kept in the browser.
+There are four named years to play and a thousand numbered ones, of six to eight weeks. You can go back
+to any week, or ask the dancers for a hint. The keys are A, E and D to stamp, N for the next traveler and
+G for the gate. Your stamps are kept in the browser.
 
 The page is HTML and SVG, written in Stet, whose pages are experimental. It has only been tried in
 Chromium. These commands need Node 22.15 or later.
@@ -25,7 +25,8 @@ After the four come the years 1000 to 1999. All that holds in the four holds in 
 - **A number always means the same year.** It settles who comes, the season's length, the gate's limits
   and the visas. Eight to twelve travelers come, each of whom some harvest needs, and at least seven
   harvests are at stake. The gate allows one to three a week, and may be frozen for one week that's
-  neither the first nor the last. A visa runs for one to four weeks. No two years are alike.
+  neither the first nor the last. A visa runs for one to four weeks. No two years are alike. Each is
+  a line of site/src/rules/annals.txt, which must never change.
 - **Every harvest can be saved, and a year's grade is true.** A way to win is a choice of crossers for
   each week that gathers every harvest. A *mild* year has 100 to 500, a *brisk* one 20 to 99, and a
   *bitter* one 1 to 19.
@@ -45,7 +46,7 @@ weeks are left. The dancers do see a dead end before that.
 
 ## The rules, and what's proved
 
-The claims hold for any stamps in any order. Most are in site/src/rules.
+The claims hold in every year, for any stamps in any order. Most are in site/src/rules.
 
 - **Every traveler is in the queue, in town or gone.** The type that holds them has just one place
   for each. It's proved that each week begins where the last one left off, that opening the gate
@@ -89,11 +90,19 @@ The claims hold for any stamps in any order. Most are in site/src/rules.
   weeks as they were written, up to the first whose stamps break a rule, and reopens that week with no
   stamps. The same year stays on the desk, and a year is listed as cut short just when it has lost a
   stamp. Reading the text, and turning that list into a notice, are only tested.
+- **A numbered year keeps within the annals' bounds.** It's proved that a year's charter can't be made
+  with too few travelers or harvests, a traveler whom no harvest needs, or a season, a limit or a visa
+  that's out of bounds. That's because each line of the annals is checked as the page is built.
+- **A draw never lands on a year that you've begun.** It's proved that the years it picks from are just
+  the numbered ones of that grade which have no past week or stamp, and aren't on the desk. It's also
+  proved that the chooser's list has just the numbered years that you've begun. The pick itself, and
+  the list's order, are only tested.
 
 ### Where the proofs stop
 
-- They take the tables as given: who comes each year, the visas, the limits, and each harvest's pairs,
-  weeks and chaperone (Snow shields Seedlings from Frost, and North Wind dries Mud and Rain).
+- They take the tables as given: who comes each year, the visas, the limits, the ways to win, and each
+  harvest's pairs, weeks and chaperone (Snow shields Seedlings from Frost, and North Wind dries Mud and
+  Rain).
 - They end at the values that the rules return. That the buttons call the right rule, and that the page
   draws its answer, is tested. So are the few lines of `save.change` itself, and that a yes to starting
   over is used on just one year.
@@ -103,27 +112,37 @@ The claims hold for any stamps in any order. Most are in site/src/rules.
 ## What's only tested
 
 Several tests compare with a plain version of the game, in rules/plain.tests. It has its own copy of
-the harvests' terms, and works from each traveler's stay.
+the harvests' terms, and works from each traveler's stay. Below, the *tried years* are the old four and
+1535, 1650 and 1742, which are unlike them.
 
-- **The tables.** The tests have a second copy of the visas, limits and harvests, and win all four years.
-- **The almanac.** Drawn seasons are read back until every harvest of every year has been seen gathered,
-  missed and, where it can be, spoiled. Each time the score, pair, blame and weeks are checked, in the
-  words and in the chart. Its stories and pictures are only sampled. The order of a week's stamps is
-  checked on drawn runs of stamping.
-- **The desk.** The register, everyone's place and the complaints are read back for drawn seasons in all
-  four years. The other letters, the pleas and the list of harvests are only sampled. In a window of 1366
-  by 768, the stamps and their captions are measured to be in view for each traveler in each week.
-- **The dancers' advice.** A plain search lists every way to win each year. The dancers' search agrees
-  with it on every choice of crossers, at every point along those ways. "It went wrong in week N" is
-  compared with it on drawn seasons, and so is doing just what they say in that week. On drawn
+- **The tables.** The tests have a second copy of the old four's visas, limits and harvests, and win
+  each of them.
+- **That every numbered year can be won, and its grade is true.** This isn't sampled. For all thousand,
+  a test counts the ways to win by playing through the game's rules, and another wins by following the
+  dancers. The counts in the annals came from a separate search, in rules/drafting.tests. The bounds, the
+  variety and that no two are alike are checked on all thousand too, and a checksum pins the file.
+- **Typed numbers and links** are sampled, with a browser that copies and one that won't.
+- **Speed** is measured by hand, in Chromium. With all thousand years begun, opening one and stamping
+  each took under 0.1 s, and loading the page 0.3 s. The dancers took 0.3 s in the year that's most work.
+- **The almanac.** Drawn seasons are read back until every harvest of each tried year has been seen
+  gathered, missed and, where it can be, spoiled. Each time the score, pair, blame and weeks are
+  checked, in the words and in the chart. Its stories and pictures are only sampled. The order of a
+  week's stamps is checked on drawn runs of stamping.
+- **The desk.** The register, everyone's place and the complaints are read back for drawn seasons in the
+  tried years. The other letters, the pleas and the list of harvests are only sampled. In a window of 1366
+  by 768, the stamps and their captions are measured to be in view for each traveler in each week of
+  those years. The travelers' tabs are measured to be all one size, for each size of cast.
+- **The dancers' advice.** A plain search lists every way to win each tried year. The dancers' search
+  agrees with it on every choice of crossers, at every point along those ways. "It went wrong in week N"
+  is compared with it on drawn seasons, and so is doing just what they say in that week. On drawn
   half-stamped weeks, obeying their words has to win, with as few changes and then as few crossers as
   any of those ways. The search isn't proved, but three things that it relies on are: a lost harvest
-  stays lost, some harvest needs each traveler in the queue, and the same play gathers the same
-  harvests in any two seasons that it treats as one.
+  stays lost, some harvest needs each traveler in the queue, and the same play gathers the same harvests
+  in any two seasons that it treats as one.
 - **Saving.** Drawn saves, with stamps that are refused for each reason, are opened in the page. The
   notice, each year's stamps and the copy of the old text are read back. Full storage, a second tab and
-  text that isn't a save are only sampled. Every button and key is pressed in one year, with the other
-  three won, and their stamps are read back after each press.
+  text that isn't a save are only sampled. The buttons and keys are pressed in the Wet Year, and the
+  annals' own in 1742, with four other years won, and their stamps are read back after each press.
 
 ## Where the brief was silent
 
@@ -141,6 +160,13 @@ the harvests' terms, and works from each traveler's stay.
   only until your next move is saved.
 - Before a damaged save is written over, its text is copied to the key "career.unread", or
   "career.unread.2" and so on for later ones. If there's no room for the copy, nothing is saved.
+- A year is begun once it has a past week or a stamp, so one that you only look at, or start over, can be
+  drawn again.
+- A year's number is exactly four digits, so "01742" and "+1742" are refused. The old four have no links.
+- No numbered year has a visa that begins while the gate is frozen.
+- In a year without Sunshine, the desk opens on the first of Spring's followers who does come. In one
+  without Snow or North Wind, the list of harvests, the reasons in letters and the almanac name no
+  chaperone. The pleas and references are the same in every year.
 - If an edited save has two copies of a year, only the first counts.
 - Everyone crosses at once, so two who pass in the gateway don't meet.
 - Only the season's weeks count. Those who are left in town get a line in the almanac, but change no
@@ -148,10 +174,11 @@ the harvests' terms, and works from each traveler's stay.
 
 ## The code
 
-In site/src, rules/ has the rules, game.stet the state, save.stet the saving, desk/ and almanac/ the
-two screens, art/ the drawings and words/ the writing.
+In site/src, rules/ has the rules, game.stet the state, save.stet the saving, chooser.stet and link.stet
+the ways to a year, desk/ and almanac/ the two screens, art/ the drawings and words/ the writing.
 
 The page uses Stet's look, data_table, tabs, dialog, toasts, tooltips, shortcuts and icons. It leaves
 out extra/undo, since a season already holds its past weeks and they have to outlast a reload. Letters
 aren't toasts, since they should stay to be read again. The register is a chart, so it isn't a
-data_table.
+data_table, and nor are the chooser's years, which are buttons. A year's number goes in a plain field and
+not a combobox, since a thousand numbers are nothing to browse.
