@@ -123,7 +123,7 @@ the harvests' terms, and works from each traveler's stay. Below, the *tried year
   variety and that no two are alike are checked on all thousand too, and a checksum pins the file.
 - **Typed numbers and links** are sampled, with a browser that copies and one that won't.
 - **Speed** is measured by hand, in Chromium. With all thousand years begun, opening one and stamping
-  each took under 0.1 s, and loading the page 0.3 s. The dancers took 0.3 s in the year that's most work.
+  each took under 0.1 s, and loading the page 0.4 s. The dancers took 0.3 s in the year that's most work.
 - **The almanac.** Drawn seasons are read back until every harvest of each tried year has been seen
   gathered, missed and, where it can be, spoiled. Each time the score, pair, blame and weeks are
   checked, in the words and in the chart. Its stories and pictures are only sampled. The order of a
