@@ -32,10 +32,17 @@ After the four come the years 1000 to 1999. All that holds in the four holds in 
   *bitter* one 1 to 19.
 - **In the chooser,** type a number, or ask for a grade. That draws a year which you haven't begun, and
   which isn't on the desk. So does the last button in the almanac of a numbered year, or of the fourth.
-  The years that you've begun are listed by number, and each keeps its own stamps.
+  The years that you've begun are listed by number, and each keeps its own stamps. On a phone, the number
+  field and the draws are in view as it opens.
 - **A link** that ends in `?year=1742` puts that year on the desk, with whatever stamps the browser
   already has for it. It's used once, so a reload stays in the year that you turned to afterward. A link
   to a year that doesn't exist gives a notice, and changes nothing.
+- **"Copy with stamps"** makes a link that also carries a begun year's stamps, in their order. It has at
+  most 250 characters after the question mark, has no spaces, and ends in a digit. It puts that year on
+  the desk as it stood, or opens its almanac if the season was over, and from there it's an ordinary game.
+  It too is used once. If its year or its stamps can't be read, a notice says so and nothing changes.
+- **A link asks before it tears up your own stamps.** If you have stamps in its year, and the link
+  doesn't just carry on from where you are, it's followed only after a yes. A no changes nothing.
 - **In a save,** a number outside the annals is an unknown name.
 
 ## A limit
