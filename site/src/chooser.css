@@ -14,3 +14,13 @@
 .draws { display: flex; flex-wrap: wrap; gap: .4rem }
 .draws button { flex: 1 }
 .begun { max-height: 21rem; overflow-y: auto }
+
+/* In one column the old four fill the window, so the ways into the annals wait at its foot until
+   they're scrolled to. The offset is the dialog's own padding. */
+@media (max-width: 750px) and (min-height: 520px) {
+  .chooser { --padding: 1.5rem; padding: var(--padding); scroll-padding-bottom: 12rem }
+  .shelves { display: flex; flex-direction: column; align-items: stretch; gap: .6rem }
+  .annals { display: contents }
+  .finder { position: sticky; bottom: calc(-1 * var(--padding)); margin-inline: calc(-1 * var(--padding)); padding: .6rem var(--padding) .8rem; border-top: 2px solid var(--rule); background: var(--paper) }
+  .draws button { padding-inline: .4rem }
+}

@@ -48,16 +48,18 @@ view OldFour(on.close) {
 view Annals(on.close) {
   live begun = game.career.begun_numbered()
 
-  <div class="stack">
-    <h3>"The parish annals"</h3>
-    <NumberForm on.close={on.close()}/>
-    <p>"Or draw one that you haven’t begun:"</p>
-    <div class="draws">
-      for grade in Grade.all {
-        <button on.click={if game.draw(grade) { on.close() }}>
-          "A {grade.name} year"
-        </button>
-      }
+  <div class="stack annals">
+    <div class="stack finder">
+      <h3>"The parish annals"</h3>
+      <NumberForm on.close={on.close()}/>
+      <p>"Or draw one that you haven’t begun:"</p>
+      <div class="draws">
+        for grade in Grade.all {
+          <button on.click={if game.draw(grade) { on.close() }}>
+            "A {grade.name} year"
+          </button>
+        }
+      </div>
     </div>
     if not @begun.is_empty() {
       <div class="stack begun" role="group" aria-label="Numbered years that you’ve begun">

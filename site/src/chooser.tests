@@ -175,3 +175,25 @@ test "a laptop shows the annals without scrolling, and a phone fits them" {
   tab.resize(360, 740)
   expect not tab.overflows_horizontally(css(".chooser"))
 }
+
+test "a phone's chooser opens with the number field and the draws in view" {
+  begun = each(0, 20)
+  tab = sit_down()
+  if begun > 0 {
+    shelf = bitter_years()[..begun].map(year => play(year, [[]]))
+    tab.store(:local, "career", save_of(Season(bitter_years()[begun]), shelf: shelf))
+  }
+
+  tab.resize(390, 844)
+  open_chooser(tab)
+  frame = tab.bounding_box(css(".chooser"))
+  expect listed(tab).size == begun and frame.y >= 0.0 and frame.y + frame.height <= 844.0
+  boxes = tab.bounding_boxes(css("[data-year=gentle], .lookup input, .draws button"))
+  expect boxes.size == 5
+  expect boxes.all(box => box.y >= frame.y and box.y + box.height <= frame.y + frame.height)
+  expect not tab.overflows_horizontally(css(".chooser"))
+
+  // The year that they cover can still be reached.
+  tab.click(css("[data-year=frozen]"))
+  expect on_desk(tab) == "Year 4 of 4"
+}
