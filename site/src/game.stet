@@ -3,6 +3,7 @@ import widgets/dialog
 import widgets/toasts
 import ./rules/career { Move }
 import ./rules/grades { Grade }
+import ./rules/season { Season }
 import ./rules/years { Year }
 import ./rules/travelers { Stamp, Traveler }
 import ./save
@@ -68,6 +69,24 @@ pub action go_back(number: Int) {
 
 pub fn turn_to(chosen: Year) { save.change(:turn_to(chosen)) }
 
+// Puts a season from a link on the desk, or opens its almanac if it's over.
+pub action bring(brought: Season) {
+  skip if running
+
+  save.catch_up()
+  is_asking = @career.season_of(brought.year()).has_stamps_to_lose(brought)
+  if is_asking
+      and not await may_tear_up(
+        "of {brought.year().title()}",
+        detail: "This browser has stamps of its own in that year, and the link’s would replace them.",
+      ) {
+    return
+  }
+
+  save.change(:bring(brought, is_asking))
+  @wants_almanac = brought.is_over()
+}
+
 // Turns to a numbered year that hasn't been begun, and says whether there was one.
 pub fn draw(grade: Grade) -> Bool {
   save.catch_up()
@@ -91,9 +110,10 @@ pub action start_over() {
   save.change(:start_over(asked_about))
 }
 
-fn may_tear_up(which: Str) -> Bool {
+fn may_tear_up(which: Str, detail: Str = "") -> Bool {
   await dialog.confirm(
     "Tear up the stamps {which}?",
+    detail: detail,
     accept: "Tear them up",
     decline: "Keep them",
     is_destructive: true,

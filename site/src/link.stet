@@ -1,4 +1,4 @@
-// Links to numbered years, which carry the year's number and none of its stamps.
+// Links to numbered years, which carry the year's number and may carry its stamps.
 import browser
 import icons { Icon }
 import router
@@ -6,6 +6,7 @@ import widgets/dialog
 import widgets/toasts
 import ./game
 import ./rules/annals { first_number, last_number }
+import ./rules/transcript { read_stamps }
 import ./rules/years { Year, read_numbered }
 
 // This is a port so that a test can be a browser that won't copy.
@@ -22,20 +23,26 @@ pub BrowserCopier is Copier {
 }
 
 task follow_the_link {
-  name = router.query("year") else return
+  (name, stamps) = (router.query("year"), router.query("stamps"))
+  if name is none and stamps is none { return }
 
   // Left in the address, the link would bring its year back at every reload.
   router.replace("/")
-  if read_numbered(name) is some(year) {
+  year = read_numbered(name else "") else {
+    warn("That link’s year isn’t in the annals, which run from {first_number} to {last_number}.")
+    return
+  }
+
+  if stamps is not some(text) {
     game.turn_to(year)
+  } else if read_stamps(year, text) is some(season) {
+    game.bring(season)
   } else {
-    toasts.show(
-      "That link’s year isn’t in the annals, which run from {first_number} to {last_number}.",
-      kind: :warning,
-      duration: 0s,
-    )
+    warn("That link’s stamps couldn’t be read, so nothing has changed. It may have been cut short.")
   }
 }
+
+fn warn(words: Str) { toasts.show(words, kind: :warning, duration: 0s) }
 
 pub view CopyLink(year: Year, ...button) {
   var uncopied: Text? = none

@@ -1,6 +1,11 @@
+import json
 import test_tabs { BrowserTab, css, open_tab }
-import ./clerk { choose, load, on_desk, open_chooser, sit_down, work }
-import ./rules/playing { play }
+import ./clerk { choose, load, on_desk, open_chooser, save_of, sit_down, work }
+import ./rules/career { Career }
+import ./rules/playing { half_played, perfect_plan, play }
+import ./rules/transcript { write_stamps }
+import ./rules/season { Season }
+import ./rules/week { Refusal }
 
 with test_tabs
 
@@ -83,4 +88,137 @@ test "a link that the browser won't copy is shown" with Copier = Unwilling {} {
   expect tab.texts(css(".address"))[0].ends_with("/?year=1742") and notices(tab).is_empty()
   tab.click("Close")
   expect tab.count(css(".address")) == 0
+}
+
+const unreadable_stamps =
+  "That link’s stamps couldn’t be read, so nothing has changed. It may have been cut short."
+
+const question = "Tear up the stamps of The Year 1742?"
+
+fn link_to(season: Season) -> Text { "/?year={season.year()}&stamps={write_stamps(season)}" }
+
+// As text, so that the order of the stamps counts.
+fn saved_year(tab: BrowserTab, year: Year) -> Text {
+  json.encode(json.decode<Career>(tab.stored(:local, "career") else "").season_of(year))
+}
+
+test "a link's season is saved, and a reload doesn't bring it again" {
+  tab = open_tab(link_to(half_played()))
+  expect tab.is_visible("Week 3 of 7") and notices(tab).is_empty()
+  expect saved_year(tab, :numbered(1742)) == json.encode(half_played())
+  tab.click("Start over")
+  tab.click("Tear them up")
+  tab.reload()
+  expect on_desk(tab) == "The Year 1742" and tab.is_visible("Week 1 of 7")
+}
+
+test "a link whose year or stamps can't be read gives a notice, and changes nothing" {
+  sound = link_to(half_played())
+  (link, notice) = each(
+    ("/?year=1742&stamps=!!!", unreadable_stamps),
+    ("/?year=1742&stamps=", unreadable_stamps),
+    ("/?year=1742&stamps=%C3%A9%C3%A9%C3%A9a", unreadable_stamps),
+    (sound[..sound.size - 5], unreadable_stamps),
+    (sound.replace("1742", "1800"), unreadable_stamps),
+    (sound.replace("1742", "2000"), no_such_year),
+    (sound.replace("1742", "wet"), no_such_year),
+    (sound.replace("year=1742&", ""), no_such_year),
+  )
+  tab = open_tab(link)
+  expect notices(tab) == [notice]
+  expect on_desk(tab) == "Year 1 of 4" and tab.stored(:local, "career") is none
+  saved = save_of(Season(:wet), shelf: [play(:numbered(1742), [[:sunshine]])])
+  tab.store(:local, "career", saved)
+  tab.visit(link)
+  expect notices(tab) == [notice] and not tab.is_visible(question)
+  expect on_desk(tab) == "Year 3 of 4" and tab.stored(:local, "career") == saved
+}
+
+fn half_played_and(change: fn(edit Season) fails Refusal) -> Season {
+  var season = half_played()
+  change(edit season)
+  season
+}
+
+test "a link asks before it replaces this browser's own stamps" {
+  own = each(
+    play(:numbered(1742), perfect_plan(:numbered(1742))),
+    half_played_and(it => it.stamp(:frost, :delay)),
+    half_played_and(it => it.stamp(:snow, :delay)),
+    half_played_and(it => it.open_gate()),
+    // These differ only in the order of week 1, and in leaving Mud unstamped in it.
+    playing.muddle_through(:numbered(1742), [
+      [(:sunshine, :admit), (:seedlings, :admit), (:mud, :delay)],
+    ]),
+    play(:numbered(1742), [[:seedlings, :sunshine]]),
+  )
+  won = play(:gentle, perfect_plan(:gentle))
+  saved = each(save_of(own, shelf: [won]), save_of(won, shelf: [own]))
+  tab = sit_down()
+  tab.store(:local, "career", saved)
+  tab.visit(link_to(half_played()))
+  expect tab.is_visible(question) and tab.stored(:local, "career") == saved
+  tab.click("Keep them")
+  tab.reload()
+  expect not tab.is_visible(question) and tab.stored(:local, "career") == saved
+  tab.visit(link_to(half_played()))
+  tab.click("Tear them up")
+  expect on_desk(tab) == "The Year 1742" and tab.is_visible("Week 3 of 7")
+  expect saved_year(tab, :numbered(1742)) == json.encode(half_played())
+  expect saved_year(tab, :gentle) == json.encode(won)
+}
+
+test "a link doesn't ask if there are no stamps to lose, or it carries on from them" {
+  own = each(
+    play(:numbered(1742), [[], [], [], []]),
+    half_played(),
+    half_played_and(it => it.blot(:frost)),
+    half_played_and(it => it.go_back(2)),
+    playing.reopened(half_played(), 2),
+  )
+  tab = sit_down()
+  load(tab, own)
+  tab.visit(link_to(half_played()))
+  expect not tab.is_visible(question) and tab.is_visible("Week 3 of 7")
+  expect saved_year(tab, :numbered(1742)) == json.encode(half_played())
+}
+
+test "a yes to a link loses nothing that another tab has played in another year meanwhile" {
+  other = sit_down()
+  load(other, play(:numbered(1742), [[:frost]]))
+  tab = open_tab(link_to(half_played()))
+  choose(other, :wet)
+  work(other, [[:sunshine]])
+  tab.click("Tear them up")
+  expect on_desk(other) == "The Year 1742" and other.is_visible("Week 3 of 7")
+  expect saved_year(tab, :wet) == json.encode(play(:wet, [[:sunshine]]))
+}
+
+test "a link asks about the stamps that were rescued from a damaged save" {
+  damaged =
+    `{"season":{"year":"1742","past":[[["snow","expel"]],[["frost","admit"]]],"current":[]}}`
+  tab = sit_down()
+  tab.store(:local, "career", damaged, is_heard: false)
+  tab.visit(link_to(half_played()))
+  expect tab.is_visible(question) and tab.stored(:local, "career") == damaged
+  tab.click("Tear them up")
+  expect saved_year(tab, :numbered(1742)) == json.encode(half_played())
+  expect tab.stored(:local, "career.unread") == damaged
+}
+
+test "a link's season can be played while nothing can be saved" {
+  tab = sit_down()
+  tab.set_storage_full(true)
+  tab.visit(link_to(half_played()))
+  work(tab, [[:snow]])
+  expect tab.is_visible("Week 4 of 7") and tab.has_text(css("body"), "couldn't be saved")
+}
+
+test "a finished season's link opens its almanac, after a question too" {
+  is_asked = each(false, true)
+  tab = sit_down()
+  if is_asked { load(tab, half_played()) }
+  tab.visit(link_to(play(:numbered(1742), List.filled(7, []))))
+  if is_asked { tab.click("Tear them up") }
+  expect tab.texts(css(".score")) == ["0 of 11 harvests gathered"]
 }

@@ -12,7 +12,11 @@ pub Career is Json
 pub type Move = stamp(Traveler, Stamp) | blot(Traveler) | open_gate | go_back(week: Int)
 
 // All that the page can do to a career.
-pub type Change = play(shown: Season, move: Move) | turn_to(Year) | start_over(Year)
+pub type Change =
+  | play(shown: Season, move: Move)
+  | turn_to(Year)
+  | start_over(Year)
+  | bring(season: Season, may_tear_up: Bool)
 
 pub fn Career.new() -> Career { Career { season: Season(:gentle) } }
 
@@ -61,6 +65,7 @@ pub fn Career.apply(edit self, change: Change) {
       :play(shown, _) => year == shown.year() and year == old @season.year()
       :turn_to(_) => false
       :start_over(chosen) => year == chosen
+      :bring(season, _) => year == season.year()
     }
   }
 
@@ -68,6 +73,7 @@ pub fn Career.apply(edit self, change: Change) {
     :play(shown, move) => @play(shown, move)
     :turn_to(year) => @turn_to(year)
     :start_over(year) => @start_over(year)
+    :bring(season, may_tear_up) => @bring(season, may_tear_up)
   }
 }
 
@@ -120,6 +126,13 @@ fn Career.start_over(edit self, year: Year) {
 
   @turn_to(year)
   @season = Season(year)
+}
+
+// Puts a season from a link on the desk, in place of this career's own season of that year.
+fn Career.bring(edit self, season: Season, may_tear_up: Bool) {
+  if not may_tear_up and @season_of(season.year()).has_stamps_to_lose(season) { return }
+  @turn_to(season.year())
+  @season = season
 }
 
 // A saved Career, before its stamps have been put to the rules.

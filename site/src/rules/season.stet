@@ -155,6 +155,22 @@ pub fn Season.has_stamps_after(self, number: Int) -> Bool {
   (@past + [@current]).any(week => week.number > number and week.stamps.size > 0)
 }
 
+// Whether putting another season in this one's place would tear up any stamps. One that only carries
+// on from here doesn't.
+pub fn Season.has_stamps_to_lose(self, other: Season) -> Bool {
+  @has_stamps_after(0) and not other.carries_on_from(self)
+}
+
+fn Season.carries_on_from(self, earlier: Season) -> Bool {
+  reached = earlier.past.size
+  if @past.size < reached { return false }
+  given = (@past.get(reached) else @current).in_order()
+  begun = earlier.current.in_order()
+  @past[..reached].map(week => week.in_order()) == earlier.past.map(week => week.in_order())
+    and begun.size <= given.size
+    and given[..begun.size] == begun
+}
+
 // Puts a past week back on the desk, with the stamps that it had.
 pub fn Season.go_back(edit self, number: Int) {
   claim old @has_stamps_after(number) or every week in old (@past + [@current]) {

@@ -66,6 +66,9 @@ pub fn Week.place(self, who: Traveler) -> Place {
 
 pub fn Week.after(self) -> Roll { Roll { places: Traveler.all.map(who => @place(who)) } }
 
+// The stamps in the order that they were given, which `==` on a Map takes no notice of.
+pub fn Week.in_order(self) -> List<(Traveler, Stamp)> { @stamps.map((who, stamp) => (who, stamp)) }
+
 pub fn Week.has_visa(self, who: Traveler) -> Bool {
   // A visa is good in its first week, in its last, and in each one between.
   claim result
