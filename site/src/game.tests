@@ -138,14 +138,14 @@ fn runs_in_a_numbered_year() -> List<(Season, List<Text>)> {
     (
       Season(numbered),
       [
-        "Copy link", "a", "g", "Start over", "Tear them up", "The Year 1742", "Open that year",
-        css("[data-year='1650']"), "The Year 1650", "A bitter year", "g", "Start over",
-        "Tear them up",
+        "Copy link", "a", "g", "Copy with stamps", "Start over", "Tear them up", "The Year 1742",
+        "Open that year", css("[data-year='1650']"), "The Year 1650", "A bitter year", "g",
+        "Start over", "Tear them up",
       ],
     ),
     (
       play(numbered, perfect_plan(numbered)),
-      ["Read the almanac", "Copy link", "On to another bitter year", "d", "g"],
+      ["Read the almanac", "Copy link", "Copy with stamps", "On to another bitter year", "d", "g"],
     ),
   ]
 }

@@ -6,8 +6,9 @@ import widgets/dialog
 import widgets/toasts
 import ./game
 import ./rules/annals { first_number, last_number }
-import ./rules/transcript { read_stamps }
-import ./rules/years { Year, read_numbered }
+import ./rules/season { Season }
+import ./rules/transcript { query_with_stamps, read_stamps }
+import ./rules/years { read_numbered }
 
 // This is a port so that a test can be a browser that won't copy.
 pub port Copier {
@@ -44,21 +45,34 @@ task follow_the_link {
 
 fn warn(words: Str) { toasts.show(words, kind: :warning, duration: 0s) }
 
-pub view CopyLink(year: Year, ...button) {
+pub view CopyLinks(season: Season, is_small: Bool = false) {
   var uncopied: Text? = none
 
-  action copy_it() {
+  action copy_it(query: Text, news: Text) {
     skip if running
 
-    (address, title) = ("{window.origin}{window.location.pathname}?year={year}", year.title())
-    if await Copier.put(address) is :copied {
-      toasts.show("A link to {title} has been copied.")
-    } else {
-      @uncopied = address
-    }
+    address = "{window.origin}{window.location.pathname}?{query}"
+    if await Copier.put(address) is :copied { toasts.show(news) } else { @uncopied = address }
   }
 
-  <button on.click={copy_it()} ...><Icon name={icons.link}/>"Copy link"</button>
+  year = season.year()
+
+  <button
+    class.small={is_small}
+    on.click={copy_it("year={year}", "A link to {year.title()} has been copied.")}
+  >
+    <Icon name={icons.link}/>"Copy link"
+  </button>
+  <button
+    class.small={is_small}
+    disabled={not season.is_begun()}
+    on.click={copy_it(
+      query_with_stamps(season),
+      "A link to {year.title()} has been copied, with your stamps.",
+    )}
+  >
+    "Copy with stamps"
+  </button>
   if @uncopied is some(address) {
     <dialog.Dialog aria-label="The link" on.close={@uncopied = none}>
       <div class="stack">

@@ -1,11 +1,11 @@
 import json
-import test_tabs { BrowserTab, css, open_tab }
-import ./clerk { choose, load, on_desk, open_chooser, save_of, sit_down, work }
+import test_tabs { BrowserTab, css, open_tab, wait }
+import ./clerk { choose, load, on_desk, open_chooser, save_of, sit_down, stamp, work }
 import ./rules/career { Career }
 import ./rules/playing { half_played, perfect_plan, play }
 import ./rules/transcript { write_stamps }
-import ./rules/season { Season }
 import ./rules/week { Refusal }
+import ./rules/years { Year }
 
 with test_tabs
 
@@ -68,9 +68,9 @@ test "a link to no year gives a notice, and leaves the desk as it was" {
 test "a numbered year's almanac has its link, and the old four have none" {
   tab = sit_down()
   load(tab, play(:gentle, List.filled(6, [])))
-  expect not tab.is_visible("Copy link")
+  expect not tab.is_visible("Copy link") and not tab.is_visible("Copy with stamps")
   tab.click("Read the almanac")
-  expect not tab.is_visible("Copy link")
+  expect not tab.is_visible("Copy link") and not tab.is_visible("Copy with stamps")
   load(tab, play(:numbered(1500), List.filled(6, [])))
   tab.click(css(".almanac button", text: "Copy link"))
   expect tab.copied() is some(link) and link.ends_with("/?year=1500")
@@ -221,4 +221,113 @@ test "a finished season's link opens its almanac, after a question too" {
   tab.visit(link_to(play(:numbered(1742), List.filled(7, []))))
   if is_asked { tab.click("Tear them up") }
   expect tab.texts(css(".score")) == ["0 of 11 harvests gathered"]
+}
+
+// Copies with stamps, and gives the link from its path on.
+fn copy_with_stamps(tab: BrowserTab) -> Text {
+  (saved, address) = (tab.stored(:local, "career"), tab.address())
+  tab.click("Copy with stamps")
+  expect tab.stored(:local, "career") == saved and tab.address() == address
+  (site, some(query)) = (tab.copied() else "").cut('?') else panic("no link was copied")
+  expect site.starts_with("http") and site.ends_with("/")
+  expect query.size <= 250 and not query.has(' ') and query[query.size - 1].is_digit()
+  "/?{query}"
+}
+
+fn stamps_of_week(tab: BrowserTab, number: Int) -> List<Text> {
+  tab.texts(css(".stamp-log tbody tr:nth-child({number}) .given > *"))
+}
+
+test "a year is begun in one browser, played on in a second and shown off in a third" {
+  set_time_limit(120s)
+  laptop = sit_down()
+  choose(laptop, :numbered(1742))
+  stamp(laptop, :seedlings, "Admit")
+  stamp(laptop, :sunshine, "Admit")
+  stamp(laptop, :mud, "Delay")
+  laptop.click("Open the gate")
+  wait(2s)
+  work(laptop, [[:wolf, :mud]])
+  stamp(laptop, :frost, "Expel")
+  shown = laptop.texts(css("main"))
+  link = copy_with_stamps(laptop)
+  expect link == "/?year=1742&stamps=hfGZpgZm1762" and laptop.texts(css("main")) == shown
+  expect notices(laptop) == ["A link to The Year 1742 has been copied, with your stamps."]
+
+  phone = open_tab(link, browser: "phone")
+  expect on_desk(phone) == "The Year 1742" and phone.is_visible("Week 3 of 7")
+  expect phone.is_visible("1 of 2 crossings")
+  expect phone.texts(css(".index-tab small"))[..4] == ["town", "town", "town", "gone"]
+  clerk.call(phone, :frost)
+  expect phone.texts(css(".impression")) == ["Expelled"]
+  expect phone.has_text(css("tr", showing: "Syrup"), "on course")
+  expect phone.has_text(css("tr", showing: "Barley"), "1 of 2 weeks")
+  expect phone.texts(css(".post")) == laptop.texts(css(".post"))
+
+  work(phone, [[:snow]])
+  phone.reload()
+  expect phone.is_visible("Week 4 of 7")
+  open_chooser(phone)
+  expect phone.texts(css(".begun b, .begun i")) == ["The Year 1742", "In week 4"]
+  phone.click("Close")
+  phone.click("Back a week")
+  expect phone.texts(css(".in-town:has(.tag.expel) .name")) == ["Frost", "Snow"]
+  expect laptop.is_visible("Week 3 of 7")
+  expect laptop.texts(css(".in-town:has(.tag) .name")) == ["Frost"]
+
+  phone.click("Open the gate")
+  wait(2s)
+  work(phone, [[:mud, :rain, :lambs], [:wind, :blossom], [:evenings, :seedlings, :bees], []])
+  phone.click("Read the almanac")
+  friend = open_tab(copy_with_stamps(phone), browser: "friend")
+  expect friend.texts(css(".score")) == ["11 of 11 harvests gathered"]
+  expect stamps_of_week(friend, 1) == ["Admitted Seedlings", "Admitted Sunshine", "Delayed Mud"]
+  expect stamps_of_week(friend, 7) == ["None"]
+}
+
+test "weeks that passed unstamped can be copied, and their link leaves other years as they were" {
+  tab = open_tab("/?year=1066")
+  expect tab.is_disabled("Copy with stamps")
+  work(tab, [[], []])
+  other = open_tab("/", browser: "other")
+  won = play(:gentle, perfect_plan(:gentle))
+  other.store(:local, "career", save_of(play(:wet, [[:sunshine]]), shelf: [won]))
+  other.visit(copy_with_stamps(tab))
+  expect on_desk(other) == "The Year 1066" and other.is_visible("Week 3 of 8")
+  expect saved_year(other, :numbered(1066)) == `{"year":"1066","past":[[],[]],"current":[]}`
+  open_chooser(other)
+  expect other.texts(css(".year i"))
+    == ["7 of 7 harvests", "Not begun", "In week 2", "Not begun", "In week 3"]
+}
+
+test "a link carries eighty Delays in their order" {
+  set_time_limit(120s)
+  season = playing.all_delayed(:numbered(1800))
+  tab = sit_down()
+  load(tab, season)
+  friend = open_tab(copy_with_stamps(tab), browser: "friend")
+  expect friend.texts(css(".score")) == ["0 of 11 harvests gathered"]
+  expect friend.count(css(".given .entry")) == 80
+  for week in season.past {
+    expect stamps_of_week(friend, week.number)
+      == week.stamps.keys().map(who => "Delayed {who.title}")
+  }
+}
+
+test "Copy link still leaves the stamps out" {
+  tab = sit_down()
+  load(tab, half_played())
+  tab.click("Copy link")
+  expect tab.copied() is some(link) and link.ends_with("/?year=1742")
+}
+
+test "a link with stamps that the browser won't copy is shown, and fits a phone"
+    with Copier = Unwilling {} {
+  season = playing.all_delayed(:numbered(1800))
+  tab = sit_down()
+  tab.resize(360, 740)
+  load(tab, season)
+  tab.click("Copy with stamps")
+  expect tab.texts(css(".address"))[0].ends_with(link_to(season)) and notices(tab).is_empty()
+  expect not tab.overflows_horizontally(css("dialog"))
 }

@@ -2,7 +2,7 @@
 import icons { Icon }
 import ./chooser { YearChooser }
 import ./game
-import ./link { CopyLink }
+import ./link { CopyLinks }
 import ./regulations { Regulations }
 import ./rules/years { Year, old_four }
 
@@ -17,7 +17,7 @@ pub view Masthead() {
     </button>
     if game.year is :numbered(_) and not game.is_reading {
       <span class="grade">"A {game.year.grade().name} year"</span>
-      <CopyLink class="small" year={game.year}/>
+      <CopyLinks season={game.season} is_small={true}/>
     }
     <button class="small" disabled={not game.season.is_begun()} on.click={game.start_over()}>
       "Start over"

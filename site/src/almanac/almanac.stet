@@ -2,7 +2,7 @@
 import ../art/emblems { Emblem }
 import ../desk/register { Overlap, Register }
 import ../game
-import ../link { CopyLink }
+import ../link { CopyLinks }
 import ../rules/harvests { Harvest, at_stake, gathered }
 import ../words/chronicle { Quarter }
 import ../words/phrases
@@ -45,7 +45,7 @@ view TitlePage() {
       </p>
       <footer>
         <button on.click={game.close_almanac()}>"Back to the desk"</button>
-        if game.year is :numbered(_) { <CopyLink year={game.year}/> }
+        if game.year is :numbered(_) { <CopyLinks season={game.season}/> }
       </footer>
     </div>
     <WheelOfTheYear/>

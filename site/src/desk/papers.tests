@@ -143,3 +143,16 @@ test "the stamps' captions fit a laptop under the annals' longest last call" {
   expect tab.has_text(css(".last-call"), "Sunshine, Mud, Seedlings, Rain and Lambs")
   expect foot_of_stamps(tab) <= 768.0
 }
+
+test "the stamps' captions are in view at the desk of 1742, above a phone's gate" {
+  (width, height) = each((390, 844), (1366, 768))
+  tab = sit_down()
+  tab.resize(width, height)
+  for season in [Season(:numbered(1742)), playing.half_played()] {
+    load(tab, season)
+    floor = if width == 390 { tab.bounding_box(css(".gate-bar")).y } else { F64(height) }
+    captions = tab.bounding_boxes(css(".stamp small"))
+    expect tab.is_visible("Copy with stamps") and tab.bounding_box(css(".masthead")).y == 0.0
+    expect captions.size == 3 and captions.all(box => box.y + box.height <= floor)
+  }
+}

@@ -48,6 +48,11 @@ pub fn write_stamps(season: Season) -> Text {
   letters.utf8_lossy() + check_digits(season.year(), letters)
 }
 
+// What follows the question mark in a link.
+pub fn query_with_stamps(season: Season) -> Text {
+  "year={season.year().name()}&stamps={write_stamps(season)}"
+}
+
 // Gives the season that's written as this very text, and never a part of one.
 pub fn read_stamps(year: Year, text: Str) -> Season? {
   if text.size < digit_count { return none }
