@@ -57,8 +57,8 @@ dialog { background: var(--paper); color: var(--ink) }
 .toast > span { max-height: 30vh; overflow-y: auto }
 
 /* These are the buttons that sit straight on the wood. */
-:is(.masthead, .levers, .stamps) button:not(.plain, .brass) { border: 1px solid #8a6f55; background: none; box-shadow: none; color: var(--paper) }
-:is(.masthead, .levers, .stamps) button:not(.plain, .brass):enabled:hover { background: #fff2 }
+:is(.masthead, .levers, .stamps) > button:not(.plain, .brass) { border: 1px solid #8a6f55; background: none; box-shadow: none; color: var(--paper) }
+:is(.masthead, .levers, .stamps) > button:not(.plain, .brass):enabled:hover { background: #fff2 }
 
 button.brass { min-width: 9.5rem; border: 1px solid #8a6414; background: var(--gold); color: var(--ink); font-weight: bold }
 button.brass:hover { background: #ffdb82 }
