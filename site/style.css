@@ -65,7 +65,7 @@ button.brass:hover { background: #ffdb82 }
 
 .desk { display: grid; grid-template-columns: minmax(0, 31fr) minmax(0, 29fr) minmax(0, 16fr); grid-template-areas: "papers harvests post" "register register post"; grid-template-rows: auto 1fr; align-items: start; gap: 1.1rem; padding: .8rem var(--margin) 2rem }
 
-@media (min-width: 901px) and (max-height: 820px) {
+@media (min-width: 901px) and (max-height: 820px), (max-width: 560px) {
   .desk { padding-top: .4rem }
 }
 

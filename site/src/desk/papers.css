@@ -73,8 +73,8 @@ cite::before { content: "— " }
 .stamp:disabled { opacity: .75 }
 .stamp:disabled :is(svg, b) { filter: grayscale(.9); opacity: .5 }
 
-/* In a laptop's window the papers close up, so that the stamps' captions stay in view. */
-@media (min-width: 901px) and (max-height: 820px) {
+/* In a laptop's window, and on a phone, the papers close up so that the stamps' captions stay in view. */
+@media (min-width: 901px) and (max-height: 820px), (max-width: 560px) {
   .passport { grid-template-columns: 5.5rem 1fr; row-gap: .5rem; padding-block: .55rem }
   h2 { font-size: 1.5rem }
   .particulars { margin-block: 0 .25rem }
@@ -86,9 +86,10 @@ cite::before { content: "— " }
 @media (max-width: 560px) {
   /* Ten tabs don't fit in a phone's row, so they share two. */
   .papers :global([role="tablist"]:has(> :nth-child(10))) { grid-template-columns: repeat(6, 1fr) }
-  .passport { grid-template-columns: 5.5rem 1fr }
+  .index-tab { --face: 1.8rem }
   .plea { font-size: 1rem }
-  .impression { font-size: .9rem }
+  .references { gap: .4rem }
+  .references li { padding: .25rem .4rem }
   .stamps { grid-template-columns: repeat(3, 1fr) }
   .next { grid-column: 1 / -1 }
 }

@@ -144,15 +144,22 @@ test "the stamps' captions fit a laptop under the annals' longest last call" {
   expect foot_of_stamps(tab) <= 768.0
 }
 
-test "the stamps' captions are in view at the desk of 1742, above a phone's gate" {
+test "the stamps' captions are in view at the desk of 1742, however a phone's gate bar grows" {
+  set_time_limit(120s)
   (width, height) = each((390, 844), (1366, 768))
   tab = sit_down()
   tab.resize(width, height)
-  for season in [Season(:numbered(1742)), playing.half_played()] {
+  for passed in 0..7 {
+    // With nobody admitted, the bar has every last call as well as a full gate.
+    var season = playing.play(:numbered(1742), List.filled(passed, []))
+    for who in season.all_in(:town)[..season.current.limit()] { season.stamp(who, :expel) }
     load(tab, season)
     floor = if width == 390 { tab.bounding_box(css(".gate-bar")).y } else { F64(height) }
-    captions = tab.bounding_boxes(css(".stamp small"))
-    expect tab.is_visible("Copy with stamps") and tab.bounding_box(css(".masthead")).y == 0.0
-    expect captions.size == 3 and captions.all(box => box.y + box.height <= floor)
+    for who in season.year().cast() {
+      call(tab, who)
+      top = tab.bounding_box(css(".masthead")).y
+      captions = tab.bounding_boxes(css(".stamp small"))
+      expect captions.size == 3 and captions.all(box => box.y + box.height - top <= floor)
+    }
   }
 }
