@@ -46,6 +46,9 @@ task follow_the_link {
 fn warn(words: Str) { toasts.show(words, kind: :warning, duration: 0s) }
 
 pub view CopyLinks(season: Season, is_small: Bool = false) {
+  // Copying a link never writes the save, which every change to the game does.
+  claim never uses Storage.set
+
   var uncopied: Text? = none
 
   action copy_it(query: Text, news: Text) {

@@ -130,6 +130,16 @@ fn Career.start_over(edit self, year: Year) {
 
 // Puts a season from a link on the desk, in place of this career's own season of that year.
 fn Career.bring(edit self, season: Season, may_tear_up: Bool) {
+  spec own = old @season_of(season.year())
+  claim if may_tear_up or not own.has_stamps_to_lose(season) {
+    identical(@season, season)
+  } else {
+    identical(self, old self)
+  }
+
+  // Without a yes, every stamp that the year had is still there, in its week.
+  claim may_tear_up or @season_of(season.year()).has_every_stamp_of(own)
+
   if not may_tear_up and @season_of(season.year()).has_stamps_to_lose(season) { return }
   @turn_to(season.year())
   @season = season

@@ -93,19 +93,16 @@ pub fn dancers_plan(year: Year) -> List<List<Traveler>> {
 
 // The Year 1742 in week 3, with stamps of every kind and one on the desk.
 pub fn half_played() -> Season {
-  var season = muddle_through(
-    :numbered(1742),
-    [
-      [(:seedlings, :admit), (:sunshine, :admit), (:mud, :delay)],
-      [(:wolf, :expel), (:mud, :admit)],
-    ],
-  )
+  var season = muddle_through(:numbered(1742), [
+    [(:seedlings, :admit), (:sunshine, :admit), (:mud, :delay)],
+    [(:wolf, :expel), (:mud, :admit)],
+  ])
   season.stamp(:frost, :expel)
   season
 }
 
-// A whole season in which everyone who hasn't gone is delayed every week. No season of that year has
-// more stamps, unless it admits someone.
+// A whole season in which everyone who hasn't gone is delayed every week. No season of that year
+// has more stamps, unless it admits someone.
 pub fn all_delayed(year: Year) -> Season {
   muddle_through(year, List.filled(year.week_count(), Traveler.all.map(who => (who, Stamp.delay))))
 }

@@ -155,20 +155,37 @@ pub fn Season.has_stamps_after(self, number: Int) -> Bool {
   (@past + [@current]).any(week => week.number > number and week.stamps.size > 0)
 }
 
-// Whether putting another season in this one's place would tear up any stamps. One that only carries
-// on from here doesn't.
+// Whether putting another season in this one's place would tear up any stamps. One that only
+// carries on from here doesn't.
 pub fn Season.has_stamps_to_lose(self, other: Season) -> Bool {
+  claim result or other.has_every_stamp_of(self)
+  claim if not @is_begun() or identical(other, self) { not result }
+
   @has_stamps_after(0) and not other.carries_on_from(self)
 }
 
+pub spec fn Season.has_every_stamp_of(self, other: Season) -> Bool {
+  weeks = @past + [@current]
+  every i, week in other.past + [other.current] {
+    week.stamps.size == 0 or (i < weeks.size and weeks[i].has_every_stamp_of(week))
+  }
+}
+
 fn Season.carries_on_from(self, earlier: Season) -> Bool {
+  claim if result { @has_every_stamp_of(earlier) }
+  claim if identical(self, earlier) { result }
+
   reached = earlier.past.size
   if @past.size < reached { return false }
-  given = (@past.get(reached) else @current).in_order()
-  begun = earlier.current.in_order()
-  @past[..reached].map(week => week.in_order()) == earlier.past.map(week => week.in_order())
-    and begun.size <= given.size
-    and given[..begun.size] == begun
+  for i, week in earlier.past {
+    invariant every done in 0..i { @past[done].has_every_stamp_of(earlier.past[done]) }
+
+    if not (@past[i].carries_on_from(week) and @past[i].stamps.size == week.stamps.size) {
+      return false
+    }
+  }
+
+  (@past.get(reached) else @current).carries_on_from(earlier.current)
 }
 
 // Puts a past week back on the desk, with the stamps that it had.
@@ -239,11 +256,13 @@ pub fn StampBook.replay(self) -> (Season, Bool) {
 
   claim season.year() == @year and kept <= @past.size
   claim every i, week in season.past { week.stamps == weeks[i] }
+  claim every i, week in season.past { week.in_order() == weeks[i].entry_list() }
 
   // A book that's called whole has lost no week of the season, and no stamp.
   claim if result.1 {
     kept == min(@past.size, @year.week_count())
       and season.current.stamps == weeks[kept]
+      and season.current.in_order() == weeks[kept].entry_list()
       and every later in kept + 1..weeks.size { weeks[later].size == 0 }
   }
 
@@ -265,6 +284,7 @@ pub fn StampBook.replay(self) -> (Season, Bool) {
     // Each week so far has been played as it was written, or is an empty one after the season's
     // end.
     invariant every i, week in played.past { week.stamps == @past[i] }
+    invariant every i, week in played.past { week.in_order() == @past[i].entry_list() }
     invariant every later in played.past.size..done { @past[later].size == 0 }
 
     played.current = played.current.with_stamps(stamps) else return (played, false)
@@ -273,4 +293,66 @@ pub fn StampBook.replay(self) -> (Season, Bool) {
 
   played.current = played.current.with_stamps(@current) else return (played, false)
   (played, true)
+}
+
+// The same year at the same week, with everyone in the same place, and each week's stamps in the
+// same order.
+pub spec fn Season.is_copy_of(self, other: Season) -> Bool {
+  @year() == other.year()
+    and @past.size == other.past.size
+    and @current.is_copy_of(other.current)
+    and every i, week in @past { week.is_copy_of(other.past[i]) }
+}
+
+// Whether this book has just the season's stamps, in their order.
+pub spec fn StampBook.records(self, season: Season) -> Bool {
+  @year == season.year()
+    and @past.size == season.past.size
+    and @current.entry_list() == season.current.stamps.entry_list()
+    and every i, stamps in @past { stamps.entry_list() == season.past[i].stamps.entry_list() }
+}
+
+// Playing a season's own stamps again gives that season.
+pub proof fn replay_is_exact(book: StampBook, original: Season) {
+  require book.records(original)
+  claim if book.replay() returns played { played.0.is_copy_of(original) }
+
+  if book.replay() returns played {
+    spec season = played.0
+    spec kept = season.past.size
+    prove every i in 0..book.past.size { book.past[i] == original.past[i].stamps } by {
+      week.same_entries(book.past[i], original.past[i].stamps)
+    }
+
+    week.same_entries(book.current, original.current.stamps)
+    prove every i in 0..kept { season.past[i].stamps == original.past[i].stamps }
+    prove every i in 0..=kept { week_at(season, i).before == week_at(original, i).before } by {
+      same_stamps_lead_to_same_places(season, original, i)
+    }
+
+    prove season.current.before == week_at(original, kept).before
+    week.allows_its_own(week_at(original, kept), season.current, (book.past + [book.current])[kept])
+    prove played.1
+    prove season.current.is_copy_of(original.current)
+    prove every i in 0..kept { season.past[i].is_copy_of(original.past[i]) } by {
+      prove week_at(season, i).before == week_at(original, i).before
+    }
+  }
+}
+
+spec fn week_at(season: Season, position: Int) -> Week {
+  if 0 <= position < season.past.size { season.past[position] } else { season.current }
+}
+
+proof fn same_stamps_lead_to_same_places(a: Season, b: Season, count: Int) {
+  require a.year() == b.year() and 0 <= count <= a.past.size and count <= b.past.size
+  require every i in 0..count { a.past[i].stamps == b.past[i].stamps }
+  claim week_at(a, count).before == week_at(b, count).before
+
+  if count > 0 {
+    same_stamps_lead_to_same_places(a, b, count - 1)
+    prove a.past[count - 1] == b.past[count - 1]
+    prove every who: Traveler { a.past[count - 1].place(who) == b.past[count - 1].place(who) }
+    prove a.past[count - 1].after() == b.past[count - 1].after()
+  }
 }

@@ -67,7 +67,19 @@ pub fn Week.place(self, who: Traveler) -> Place {
 pub fn Week.after(self) -> Roll { Roll { places: Traveler.all.map(who => @place(who)) } }
 
 // The stamps in the order that they were given, which `==` on a Map takes no notice of.
-pub fn Week.in_order(self) -> List<(Traveler, Stamp)> { @stamps.map((who, stamp) => (who, stamp)) }
+pub fn Week.in_order(self) -> List<MapEntry<Traveler, Stamp>> { @stamps.entry_list() }
+
+// Whether this week was given the same stamps in the same order, and perhaps more after them.
+pub fn Week.carries_on_from(self, earlier: Week) -> Bool {
+  claim if result { @has_every_stamp_of(earlier) }
+  claim if identical(self, earlier) { result }
+
+  @in_order().starts_with(earlier.in_order())
+}
+
+pub spec fn Week.has_every_stamp_of(self, other: Week) -> Bool {
+  every who, stamp in other.stamps { @stamps.get(who) == stamp }
+}
 
 pub fn Week.has_visa(self, who: Traveler) -> Bool {
   // A visa is good in its first week, in its last, and in each one between.
@@ -150,6 +162,11 @@ pub fn Week.stamp(edit self, who: Traveler, stamp: Stamp) {
   claim if fails { identical(self, old self) } else { @stamps.get(who) == stamp }
   claim every other: Traveler { other == who or @place(other) == old @place(other) }
 
+  // A traveler's first stamp of the week goes after all the others.
+  claim if succeeds and not old @stamps.has(who) {
+    @in_order() == old @in_order() + [MapEntry { key: who, value: stamp }]
+  }
+
   // While the gate has room, it refuses nobody who has a right to cross.
   claim if old crossing_count(@before, @stamps) < @year.gate_limit(@number) {
     if (stamp == :admit and @before.place(who) == :queue and @has_visa(who))
@@ -178,11 +195,13 @@ pub fn Week.with_stamps(self, stamps: Map<Traveler, Stamp>) -> Week? {
       and week.number == @number
       and week.before == @before
       and week.stamps == stamps
+      and week.in_order() == stamps.entry_list()
   }
 
   var week = Week(@year, @number, @before)
   for who, stamp in stamps {
     invariant week.year == @year and week.number == @number and week.before == @before
+    invariant week.in_order() == stamps.entry_list()[..stamps.size - _rest.size()]
     invariant every other: Traveler {
       week.stamps.get(other) == if _rest.has(other) { none } else { stamps.get(other) }
     }
@@ -278,4 +297,22 @@ proof fn same_stamps_need_same_room(roll: Roll, a: Map<Traveler, Stamp>, b: Map<
     who => needs_gate(roll.place(who), a.get(who)),
     who => needs_gate(roll.place(who), b.get(who)),
   )
+}
+
+pub spec fn Week.is_copy_of(self, other: Week) -> Bool {
+  self == other and @stamps.entry_list() == other.stamps.entry_list()
+}
+
+pub proof fn same_entries(a: Map<Traveler, Stamp>, b: Map<Traveler, Stamp>) {
+  require a.entry_list() == b.entry_list()
+  claim a == b
+}
+
+// The stamps that a week has would all be taken again.
+pub proof fn allows_its_own(week: Week, again: Week, stamps: Map<Traveler, Stamp>) {
+  require again.year == week.year and again.number == week.number and again.before == week.before
+  require stamps == week.stamps
+  claim again.allows(stamps)
+
+  same_stamps_need_same_room(week.before, week.stamps, stamps)
 }
