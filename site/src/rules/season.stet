@@ -164,6 +164,7 @@ pub fn Season.has_stamps_to_lose(self, other: Season) -> Bool {
   @has_stamps_after(0) and not other.carries_on_from(self)
 }
 
+// Each of the other season's stamps is in this one too, in the same week.
 pub spec fn Season.has_every_stamp_of(self, other: Season) -> Bool {
   weeks = @past + [@current]
   every i, week in other.past + [other.current] {
@@ -178,8 +179,6 @@ fn Season.carries_on_from(self, earlier: Season) -> Bool {
   reached = earlier.past.size
   if @past.size < reached { return false }
   for i, week in earlier.past {
-    invariant every done in 0..i { @past[done].has_every_stamp_of(earlier.past[done]) }
-
     if not (@past[i].carries_on_from(week) and @past[i].stamps.size == week.stamps.size) {
       return false
     }
@@ -284,7 +283,6 @@ pub fn StampBook.replay(self) -> (Season, Bool) {
     // Each week so far has been played as it was written, or is an empty one after the season's
     // end.
     invariant every i, week in played.past { week.stamps == @past[i] }
-    invariant every i, week in played.past { week.in_order() == @past[i].entry_list() }
     invariant every later in played.past.size..done { @past[later].size == 0 }
 
     played.current = played.current.with_stamps(stamps) else return (played, false)
@@ -320,9 +318,7 @@ pub proof fn replay_is_exact(book: StampBook, original: Season) {
   if book.replay() returns played {
     spec season = played.0
     spec kept = season.past.size
-    prove every i in 0..book.past.size { book.past[i] == original.past[i].stamps } by {
-      week.same_entries(book.past[i], original.past[i].stamps)
-    }
+    prove every i in 0..book.past.size { book.past[i] == original.past[i].stamps }
 
     week.same_entries(book.current, original.current.stamps)
     prove every i in 0..kept { season.past[i].stamps == original.past[i].stamps }
@@ -331,12 +327,11 @@ pub proof fn replay_is_exact(book: StampBook, original: Season) {
     }
 
     prove season.current.before == week_at(original, kept).before
+
+    // So the replay can't have stopped at a stamp that it refused.
     week.allows_its_own(week_at(original, kept), season.current, (book.past + [book.current])[kept])
     prove played.1
-    prove season.current.is_copy_of(original.current)
-    prove every i in 0..kept { season.past[i].is_copy_of(original.past[i]) } by {
-      prove week_at(season, i).before == week_at(original, i).before
-    }
+    prove every i in 0..kept { season.past[i].is_copy_of(original.past[i]) }
   }
 }
 
@@ -351,7 +346,6 @@ proof fn same_stamps_lead_to_same_places(a: Season, b: Season, count: Int) {
 
   if count > 0 {
     same_stamps_lead_to_same_places(a, b, count - 1)
-    prove a.past[count - 1] == b.past[count - 1]
     prove every who: Traveler { a.past[count - 1].place(who) == b.past[count - 1].place(who) }
     prove a.past[count - 1].after() == b.past[count - 1].after()
   }

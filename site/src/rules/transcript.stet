@@ -41,6 +41,7 @@ fn read_letter(letter: u8) -> (Traveler, Stamp)? {
   none
 }
 
+// These three say what the letters are, for the proofs.
 spec fn spelled_week(week: Week) -> [u8] {
   claim result.size == week.stamps.size
   claim every byte in result { is_stamp_letter(byte) }
@@ -59,6 +60,7 @@ fn week_letters(week: Week) -> List<u8> {
   claim result == spelled_week(week)
   claim result.size <= 12
 
+  // A week has at most one stamp for each of the twelve travelers.
   proof pigeonhole(week.stamps.keys(), who => who, Traveler.all)
   week.in_order().map(entry => letter_for(entry.key, entry.value))
 }
@@ -71,7 +73,6 @@ fn season_letters(season: Season) -> List<u8> {
   var letters = List<u8>()
   for done, week in season.past {
     invariant letters == spelled_past(season.past[..done]) and letters.size <= 13 * done
-    invariant every byte in letters { is_stamp_letter(byte) or byte == gate_letter }
 
     letters += week_letters(week)
     letters.push(gate_letter)
@@ -86,11 +87,7 @@ fn check_digits(year: Year, letters: [u8]) -> Text {
   claim result.size == digit_count and every byte in result.bytes { '0' <= byte <= '9' }
 
   var check = 0
-  for byte in concat([year.name(), letters]) {
-    invariant 0 <= check < check_prime
-
-    check = (check * 10 + byte) % check_prime
-  }
+  for byte in concat([year.name(), letters]) { check = (check * 10 + byte) % check_prime }
 
   check.zero_pad(digit_count)
 }
@@ -101,7 +98,6 @@ pub fn write_stamps(season: Season) -> Text {
   claim not result.bytes.has(' ')
 
   letters = season_letters(season)
-  proof utf8_ascii(letters)
   (letters.utf8() else panic("they're all ASCII")) + check_digits(season.year(), letters)
 }
 
@@ -148,17 +144,15 @@ fn read_week(letters: [u8]) -> Map<Traveler, Stamp> {
         == some((week.stamps.entry_list()[i].key, week.stamps.entry_list()[i].value))
     }
 
-    prove pairs.size == letters.size
     prove every i in 0..letters.size {
       pairs[i] == (week.stamps.entry_list()[i].key, week.stamps.entry_list()[i].value)
     }
-
-    prove pairs.all_distinct(pair => pair.0)
   }
 
   stamps
 }
 
+// If the letters spell a week's stamps, these are those stamps in their order.
 spec fn is_read_from(stamps: Map<Traveler, Stamp>, letters: [u8]) -> Bool {
   every week: Week {
     if letters == spelled_week(week) { stamps.entry_list() == week.stamps.entry_list() }
@@ -188,13 +182,13 @@ pub proof fn link_brings_what_was_copied(copied: Season) {
   }
 }
 
+// No stamp's letter is the gate's, so splitting at the gates gives the weeks back.
 proof fn weeks_come_apart(past: [Week], rest: [u8]) {
   spec parts = (spelled_past(past) + rest).parts(gate_letter)
   claim parts == past.map(week => spelled_week(week)) + rest.parts(gate_letter)
 
   if past.last() is some(last) {
     weeks_come_apart(past[..past.size - 1], spelled_week(last) + [gate_letter] + rest)
-    parts_join(spelled_week(last), gate_letter, rest)
   }
 }
 
