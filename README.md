@@ -87,7 +87,8 @@ The claims hold in every year, for any stamps in any order. Most are in site/src
   delayed in their visa's last week. Any other Delay gets its usual answer.
 - **No stamps are torn up without asking.** It's proved that turning to another year changes no year's
   stamps, and that starting one over clears only that one. The page starts over, or goes back past
-  later stamps, only after a yes to a question, and no other move drops a past week's stamps.
+  later stamps, only after a yes to a question, and no other move drops a past week's stamps. Without a
+  yes, a link leaves each stamp that its year already had, in the same week.
 - **Nothing that you do in one year changes another year's stamps.** It's proved that only `save.change`
   writes the save, and that each change it can be handed leaves every year but one as it was.
 - **A move changes only the season that you were looking at.** That's proved. If a tab has missed what
@@ -104,6 +105,15 @@ The claims hold in every year, for any stamps in any order. Most are in site/src
   the numbered ones of that grade which have no past week or stamp, and aren't on the desk. It's also
   proved that the chooser's list has just the numbered years that you've begun. The pick itself, and
   the list's order, are only tested.
+- **A link brings just the season that was copied.** It's proved that the letters written for any season
+  are read back as that season: the same week, everyone in the same place, and each week's stamps in
+  their order. No other text is taken for it, which is checked on every reading. It's also proved that
+  the rules put it on the desk unaltered, unless there are stamps to ask about and no yes, and that
+  the part after the question mark has at most 250 characters and no space, and ends in a digit. Taking
+  the year and the letters out of the address, handing them to the rules and opening the almanac are only
+  tested.
+- **Copying a link changes nothing.** It's proved that neither button writes the save. That the screen
+  stays as it was is only tested.
 
 ### Where the proofs stop
 
@@ -128,7 +138,9 @@ the harvests' terms, and works from each traveler's stay. Below, the *tried year
   a test counts the ways to win by playing through the game's rules, and another wins by following the
   dancers. The counts in the annals came from a separate search, in rules/drafting.tests. The bounds, the
   variety and that no two are alike are checked on all thousand too, and a checksum pins the file.
-- **Typed numbers and links** are sampled, with a browser that copies and one that won't.
+- **Typed numbers and links** are sampled, with a browser that copies and one that won't. So is that a
+  link which carries on from your own stamps doesn't ask. On two seasons' stamps, every cut, every changed
+  or missing character and every swap of neighbors is refused, and so are a third's in any other year.
 - **Speed** is measured by hand, in Chromium. With all thousand years begun, opening one and stamping
   each took under 0.1 s, and loading the page 0.4 s. The dancers took 0.3 s in the year that's most work.
 - **The almanac.** Drawn seasons are read back until every harvest of each tried year has been seen
@@ -138,7 +150,9 @@ the harvests' terms, and works from each traveler's stay. Below, the *tried year
 - **The desk.** The register, everyone's place and the complaints are read back for drawn seasons in the
   tried years. The other letters, the pleas and the list of harvests are only sampled. In a window of 1366
   by 768, the stamps and their captions are measured to be in view for each traveler in each week of
-  those years. The travelers' tabs are measured to be all one size, for each size of cast.
+  those years. At 390 by 844 the captions are measured in 1742 alone, and the chooser's field and draws
+  with no year begun and with twenty. The travelers' tabs are measured to be all one size, for each size
+  of cast.
 - **The dancers' advice.** A plain search lists every way to win each tried year. The dancers' search
   agrees with it on every choice of crossers, at every point along those ways. "It went wrong in week N"
   is compared with it on drawn seasons, and so is doing just what they say in that week. On drawn
@@ -170,6 +184,14 @@ the harvests' terms, and works from each traveler's stay. Below, the *tried year
 - A year is begun once it has a past week or a stamp, so one that you only look at, or start over, can be
   drawn again.
 - A year's number is exactly four digits, so "01742" and "+1742" are refused. The old four have no links.
+- A link with stamps looks like `?year=1742&stamps=hfGZpgZm1762`. Each stamp is a letter, a Z opens the
+  gate, and the last four are check digits, so that a link which is cut short or mistyped gives a notice
+  and not some other season. One that's cut off before "stamps" is a plain link to its year. The letters are
+  in site/src/rules/transcript.stet, and must never change.
+- A link carries on from your season if it has your past weeks exactly, and your stamps on the desk begin
+  that week's. A yes to any other replaces the year as it then stands, as a yes to starting over does.
+  After a no, or a reload while the question is up, the link has to be opened again.
+- A link doesn't carry whose papers were open.
 - No numbered year has a visa that begins while the gate is frozen.
 - In a year without Sunshine, the desk opens on the first of Spring's followers who does come. In one
   without Snow or North Wind, the list of harvests, the reasons in letters and the almanac name no
