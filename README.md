@@ -139,8 +139,9 @@ the harvests' terms, and works from each traveler's stay. Below, the *tried year
   dancers. The counts in the annals came from a separate search, in rules/drafting.tests. The bounds, the
   variety and that no two are alike are checked on all thousand too, and a checksum pins the file.
 - **Typed numbers and links** are sampled, with a browser that copies and one that won't. So is that a
-  link which carries on from your own stamps doesn't ask. On two seasons' stamps, every cut, every changed
-  or missing character and every swap of neighbors is refused, and so are a third's in any other year.
+  link which carries on from your own stamps doesn't ask. On two seasons' stamps, every cut, missing character,
+  swap of neighbors and change of one character to another that links use is refused. A third season's
+  are refused in every year but their own.
 - **Speed** is measured by hand, in Chromium. With all thousand years begun, opening one and stamping
   each took under 0.1 s, and loading the page 0.4 s. The dancers took 0.3 s in the year that's most work.
 - **The almanac.** Drawn seasons are read back until every harvest of each tried year has been seen
