@@ -91,27 +91,31 @@ The claims hold in every year, for any stamps in any order. Most are in site/src
   yes, a link leaves each stamp that its year already had, in the same week.
 - **Nothing that you do in one year changes another year's stamps.** It's proved that only `save.change`
   writes the save, and that each change it can be handed leaves every year but one as it was.
-- **A move changes only the season that you were looking at.** That's proved. If a tab has missed what
-  another one played, its first press just brings it up to date.
+- **A move changes only the season that you were looking at.** That's proved of giving a stamp, taking one
+  back, opening the gate and going back. In a tab that has missed what another one played, these change
+  nothing, and it's tested that the tab then catches up. It doesn't hold for a yes to starting over or to a
+  link, which replaces the year as it then stands, with whatever another tab has played in it.
 - **A damaged save loses only what it must.** A save holds only stamps, which are played again through
   the rules, so no season that's loaded can break one. It's proved that a rescue keeps each year's
   weeks as they were written, up to the first whose stamps break a rule, and reopens that week with no
   stamps. The same year stays on the desk, and a year is listed as cut short just when it has lost a
-  stamp. Reading the text, and turning that list into a notice, are only tested.
-- **A numbered year keeps within the annals' bounds.** It's proved that a year's charter can't be made
-  with too few travelers or harvests, a traveler whom no harvest needs, or a season, a limit or a visa
-  that's out of bounds. That's because each line of the annals is checked as the page is built.
+  stamp. Reading the text, and turning that list into a notice, are only tested. If the text can't be
+  read, as when it has an unknown name, no year is rescued from it.
+- **A numbered year keeps within the annals' bounds.** Each year is checked as the page is built, for too
+  few travelers or harvests, a traveler whom no harvest needs, and a season, a limit or a visa that's out
+  of bounds. It's proved that no year can skip that check. That the check itself is right is only tested.
 - **A draw never lands on a year that you've begun.** It's proved that the years it picks from are just
   the numbered ones of that grade which have no past week or stamp, and aren't on the desk. It's also
   proved that the chooser's list has just the numbered years that you've begun. The pick itself, and
   the list's order, are only tested.
-- **A link brings just the season that was copied.** It's proved that the letters written for any season
-  are read back as that season: the same week, everyone in the same place, and each week's stamps in
-  their order. No other text is taken for it, which is checked on every reading. It's also proved that
-  the rules put it on the desk unaltered, unless there are stamps to ask about and no yes, and that
-  the part after the question mark has at most 250 characters and no space, and ends in a digit. Taking
-  the year and the letters out of the address, handing them to the rules and opening the almanac are only
-  tested.
+- **A link brings just the season that was copied.** For a link that arrives whole, it's proved that its
+  letters are read back as the same week, with everyone in the same place and each week's stamps in their
+  order. It's also proved that the rules put that season on the desk unaltered, unless it would replace
+  stamps of yours and you haven't said yes. Putting the year and the letters into the address, taking them
+  out again and opening the almanac are only tested. It isn't proved that a damaged link is refused. Its
+  check digits are compared on every reading, and they miss about one dropped letter in ten thousand.
+- **A link with stamps can be pasted into a message.** It's proved that the part after the question mark has
+  at most 250 characters and no space, and ends in a digit.
 - **Copying a link changes nothing.** It's proved that neither button writes the save. That the screen
   stays as it was is only tested.
 
@@ -121,10 +125,10 @@ The claims hold in every year, for any stamps in any order. Most are in site/src
   harvest's pairs, weeks and chaperone (Snow shields Seedlings from Frost, and North Wind dries Mud and
   Rain).
 - They end at the values that the rules return. That the buttons call the right rule, and that the page
-  draws its answer, is tested. So are the few lines of `save.change` itself, and that a yes to starting
-  over is used on just one year.
+  draws its answer, is tested. So are the few lines of `save.change` itself, and that a yes is used only on
+  the year that the question named.
 - They're about calls that return, and none says that the page can't panic. The claims that it asks
-  first rely on Stet's experimental model of a page.
+  first, and those about what writes the save, rely on Stet's experimental model of a page.
 
 ## What's only tested
 
