@@ -51,3 +51,55 @@ for full storage covers the gate's buttons. Both can be dismissed, so I don't co
 - **Double clicks** on the gate, the draws, "Redo" and the question's answers, and the keys under each dialog.
 - **Layout.** The captions were in view at 390 by 844 and 1366 by 768 for every traveler in 210 positions each,
   among them the annals' fullest gate bars. The chooser's field and draws were in view at eight sizes.
+
+## 2027-01-09, of dd016ad
+
+A second look at the same code, in the built page in Chromium. One more bug, which needs two links to be
+opened together. The bug and the questions above are still open.
+
+### Bug: of two links that are opened together, one's season is lost, with no notice
+
+- **Input.** Open `?year=1742&stamps=FZGZ0929` and `?year=1066&stamps=FZGZ2623` in two new tabs at once, as
+  "Open all" on a folder of bookmarks would. Each delays Sunshine in week 1 and Mud in week 2. I opened the
+  tabs through Chromium's debugging protocol, both with no save and with the Wet Year begun.
+- **Right answer.** Both years are saved in week 3, as they are when the links are opened one after the other.
+  The ticket says that a link's season is saved and listed in the chooser, and README.md that nothing you do
+  in one year changes another year's stamps.
+- **What it did.** It kept only one of the two seasons. Both tabs showed that year, and neither gave a notice.
+  The other link had gone from its tab's address, so a reload can't bring it back, and it has to be found and
+  opened again. A plain `?year=1066` as the second link can lose the first one's season too.
+- **How often.** In 11 of 12 tries with the tabs opened together, 6 of 12 when they were 25 ms apart, 5 of 12
+  at 50 ms, and none of 12 at 100 ms or at 400 ms. The Wet Year always kept its stamp.
+
+### For the owner to decide
+
+1. **Should the page go on saying that it can't save?** With storage full, stamp in week 1 of 1742 and dismiss
+   the notice. Three more weeks are then played with no further notice, and a reload is back in week 1. On a
+   phone that notice covers the gate's buttons, so a player has to dismiss it. And if room is made and another
+   tab saves first, this tab still can't save.
+2. **Should a villager whose harvest is gathered always say thanks?** In the Gentle Year, admit Sunshine and
+   Mud in week 1, and then do as the dancers say. That gathers 7 of 7 and brings six letters of thanks. Ferryman
+   Pike's only letter is the warning of week 1, the very week in which his trout had their meeting.
+3. **Should a key that's held down spend more than one week?** Holding G for three seconds went from week 1 to
+   week 4. "Back a week" undoes it.
+4. **Should the charts show in high contrast?** With forced colors, the almanac's charts of who met when have
+   their names and week numbers, but no marks. The sentence above each still gives the weeks.
+5. **Is "under a second" for the dancers meant for phones too?** In 1446, expel Frost and Snow, admit Mud, and
+   ask. That took 0.3 s here, and 1.4 s with the processor slowed four times. In a model of their search, it's
+   the most work of any choice of week 1's crossers in any numbered year.
+
+### What else I tried, and found sound
+
+- **Long play without a reload.** About 860 random steps, shared between two tabs: stamping, taking back, going
+  back, starting over, the dancers and changing year. In 429 comparisons, 26 of them almanacs, the page was
+  the same as a fresh load of its save. Nothing panicked.
+- **A change of order alone,** by stamping again, from another tab or by a link, is saved and shown, and a
+  copied link follows it.
+- **Storage that's full or blocked.** Drawing a year keeps the unsaved stamps, also in a rescued save, and
+  they're saved once there's room. A tab with unsaved stamps didn't write over a year that another had won.
+  A rescue's notice outlasts a run of other notices.
+- **Keys** with nothing focused, after the focused button is disabled or removed, with Caps Lock, Ctrl or Alt,
+  and Enter twice on "Start over". Double clicks and taps on a crosser and on the almanac's last button.
+- **Layout** with touch at six sizes from 320 by 568 to 1024 by 768, where the desk is never too wide, and dark mode.
+- **The annals' variety,** counted from the file: 1,000 different years, 106 casts, 223 frozen gates, at least
+  330 of each grade, and a year that each traveler misses.
