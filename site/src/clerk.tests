@@ -69,3 +69,5 @@ pub fn choose(tab: BrowserTab, year: Year) {
 
 // What the masthead calls the year that's on the desk.
 pub fn on_desk(tab: BrowserTab) -> Text { tab.texts(css(".masthead [aria-haspopup]"))[0] }
+
+pub fn notices(tab: BrowserTab) -> List<Text> { tab.texts(css(".toast > span")) }

@@ -1,6 +1,6 @@
 import json
-import test_tabs { css, wait }
-import ./clerk { choose, load, save_of, sit_down, work }
+import test_tabs { css, open_tab, wait }
+import ./clerk { choose, load, notices, save_of, sit_down, work }
 import ./rules/career { Career }
 import ./rules/playing { perfect_plan, play }
 import ./rules/season { Season }
@@ -68,6 +68,35 @@ test "a yes tears up nothing if another tab has changed the season since the que
   tab.click("Tear them up")
   tab.click("Year 3 of 4")
   expect tab.texts(css(".year i")) == ["In week 2", "Not begun", "In week 3", "Not begun"]
+}
+
+const week_3_link = "/?year=1742&stamps=hfGZpgZm1762"
+const winning_link = "/?year=1742&stamps=hfGZpgZmnZsijZqkZotlZZ2377"
+const two_delays_link = "/?year=1742&stamps=FZGZ0929"
+const nothing_torn_up = "Nothing was torn up, since another tab has changed The Year 1742."
+
+test "a yes to starting over leaves a season that another tab has won since the question" {
+  tab = open_tab(week_3_link)
+  tab.click("Start over")
+  _ = open_tab(winning_link)
+  tab.click("Tear them up")
+  expect tab.is_visible("The season is over") and notices(tab) == [nothing_torn_up]
+  tab.reload()
+  tab.click("Read the almanac")
+  expect tab.is_visible("11 of 11 harvests gathered")
+  tab.click("Start over")
+  tab.click("Tear them up")
+  expect tab.is_visible("Week 1 of 7") and tab.is_disabled("Start over") and notices(tab).is_empty()
+}
+
+test "a yes to a link leaves a stamp that another tab has given since the question" {
+  tab = open_tab(week_3_link)
+  tab.visit(two_delays_link)
+  clerk.stamp(sit_down(), :snow, "Expel")
+  tab.click("Tear them up")
+  expect tab.is_visible("Week 3 of 7")
+  expect tab.texts(css(".in-town:has(.tag.expel) .name")) == ["Frost", "Snow"]
+  expect notices(tab) == [nothing_torn_up]
 }
 
 test "taking back a year's only stamp leaves a year that has been won" {

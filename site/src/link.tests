@@ -1,6 +1,6 @@
 import json
 import test_tabs { BrowserTab, css, open_tab, wait }
-import ./clerk { choose, load, on_desk, open_chooser, save_of, sit_down, stamp, work }
+import ./clerk { choose, load, notices, on_desk, open_chooser, save_of, sit_down, stamp, work }
 import ./rules/career { Career }
 import ./rules/playing { half_played, perfect_plan, play }
 import ./rules/transcript { write_stamps }
@@ -10,8 +10,6 @@ import ./rules/years { Year }
 with test_tabs
 
 const no_such_year = "That link’s year isn’t in the annals, which run from 1000 to 1999."
-
-fn notices(tab: BrowserTab) -> List<Text> { tab.texts(css(".toast > span")) }
 
 // The grade, the gate's limits, and each traveler's name and visa.
 fn terms_shown(tab: BrowserTab) -> List<Text> {

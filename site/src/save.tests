@@ -1,7 +1,7 @@
 import json
 import random
 import test_tabs { BrowserTab, css }
-import ./clerk { choose, on_desk, sit_down, stamp, work }
+import ./clerk { choose, notices, on_desk, sit_down, stamp, work }
 import ./rules/career { Career }
 import ./rules/playing { drawn_season, perfect_plan, play, reopened, tried_years }
 import ./rules/season { Season, StampBook }
@@ -17,8 +17,6 @@ fn open_with(text: Str) -> BrowserTab {
   tab.reload()
   tab
 }
-
-fn notices(tab: BrowserTab) -> List<Text> { tab.texts(css(".toast > span")) }
 
 fn refusal_notice(news: Str) -> Text {
   "Your save had stamps that the rules refuse. {news} The rest is as you left it."
