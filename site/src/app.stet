@@ -14,14 +14,10 @@ with Copier = BrowserCopier {}
 
 // No handler tears up stamps without asking, whether it starts a year over, goes back in one or
 // follows a link.
-claim before Career.start_over(_, _) { dialog.confirm returned true }
+claim before Career.tear_up(_, _, _) { dialog.confirm returned true }
 
 claim before Career.play(_, shown, move) {
   if move is :go_back(number) and shown.has_stamps_after(number) { dialog.confirm returned true }
-}
-
-claim before Career.bring(_, _, may_tear_up) {
-  if may_tear_up { dialog.confirm returned true }
 }
 
 // No button or key writes the save except by handing over a Change, which touches only one year.

@@ -1,6 +1,7 @@
 // Helpers that work the desk as a person would, for the page tests.
 import json
 import test_tabs { BrowserTab, css, open_tab, wait }
+import ./rules/career { Career }
 import ./rules/season { Season }
 import ./rules/travelers { Traveler }
 import ./rules/years { Year }
@@ -13,7 +14,14 @@ pub fn save_of(season: Season, shelf: [Season] = []) -> Text {
 }
 
 // Puts a season on the desk, as if another tab had played it.
-pub fn load(tab: BrowserTab, season: Season) { tab.store(:local, "career", save_of(season)) }
+pub fn load(tab: BrowserTab, season: Season, is_heard: Bool = true) {
+  tab.store(:local, "career", save_of(season), is_heard: is_heard)
+}
+
+// As text, so that the order of the stamps counts.
+pub fn saved_year(tab: BrowserTab, year: Year) -> Text {
+  json.encode(json.decode<Career>(tab.stored(:local, "career") else "").season_of(year))
+}
 
 pub fn call(tab: BrowserTab, who: Traveler) { tab.click(css(".index-tab[data-tip='{who.title}']")) }
 

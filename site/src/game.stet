@@ -74,16 +74,18 @@ pub action bring(brought: Season) {
   skip if running
 
   save.catch_up()
-  is_asking = @career.season_of(brought.year()).has_stamps_to_lose(brought)
-  if is_asking
-      and not await may_tear_up(
-        "of {brought.year().title()}",
-        detail: "This browser has stamps of its own in that year, and the link’s would replace them.",
-      ) {
+  own = @career.season_of(brought.year())
+  if not own.has_stamps_to_lose(brought) {
+    save.change(:bring(brought))
+  } else if await may_tear_up(
+    "of {brought.year().title()}",
+    detail: "This browser has stamps of its own in that year, and the link’s would replace them.",
+  ) {
+    save.change(:tear_up(own, brought))
+  } else {
     return
   }
 
-  save.change(:bring(brought, is_asking))
   @wants_almanac = brought.is_over()
 }
 
@@ -103,11 +105,9 @@ pub fn draw(grade: Grade) -> Bool {
 pub action start_over() {
   skip if running
 
-  asked_about = @year
-  if not await may_tear_up("of {asked_about.title()}") { return }
-
-  // Another tab may have turned to a different year while the question was up.
-  save.change(:start_over(asked_about))
+  asked_about = @season
+  if not await may_tear_up("of {asked_about.year().title()}") { return }
+  save.change(:tear_up(asked_about, Season(asked_about.year())))
 }
 
 fn may_tear_up(which: Str, detail: Str = "") -> Bool {

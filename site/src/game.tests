@@ -1,8 +1,8 @@
 import json
-import test_tabs { css, open_tab, wait }
-import ./clerk { choose, load, notices, save_of, sit_down, work }
+import test_tabs { BrowserTab, css, open_tab, wait }
+import ./clerk { choose, load, notices, save_of, saved_year, sit_down, work }
 import ./rules/career { Career }
-import ./rules/playing { perfect_plan, play }
+import ./rules/playing { half_played, perfect_plan, play }
 import ./rules/season { Season }
 
 with test_tabs
@@ -97,6 +97,76 @@ test "a yes to a link leaves a stamp that another tab has given since the questi
   expect tab.is_visible("Week 3 of 7")
   expect tab.texts(css(".in-town:has(.tag.expel) .name")) == ["Frost", "Snow"]
   expect notices(tab) == [nothing_torn_up]
+}
+
+type Question = start_over | go_back | follow_link
+
+// Brings up a question about the half-played 1742, and gives the season that a yes asks for.
+fn ask(tab: BrowserTab, question: Question) -> Season {
+  var wanted = half_played()
+  match question {
+    :start_over => {
+      tab.click("Start over")
+      wanted = Season(wanted.year())
+    }
+    :go_back => {
+      tab.click("Back a week")
+      wanted.go_back(2)
+    }
+    :follow_link => {
+      tab.visit(two_delays_link)
+      wanted = playing.muddle_through(wanted.year(), [[(:sunshine, :delay)], [(:mud, :delay)]])
+    }
+  }
+
+  wanted
+}
+
+// The half-played 1742 after one more move. In the last, only the order of its stamps differs.
+fn played_on() -> List<Season> {
+  var stamped = half_played(), blotted = half_played(), opened = half_played()
+  stamped.stamp(:snow, :delay)
+  blotted.blot(:frost)
+  opened.open_gate()
+  var reordered = playing.muddle_through(:numbered(1742), [
+    [(:sunshine, :admit), (:seedlings, :admit), (:mud, :delay)],
+    [(:wolf, :expel), (:mud, :admit)],
+  ])
+  reordered.stamp(:frost, :expel)
+  [stamped, blotted, opened, Season(:numbered(1742)), reordered]
+}
+
+test "no yes tears up a year that has changed, whether or not the tab had heard of it" {
+  (question, is_heard) = (each(Question.all), each(true, false))
+  tab = sit_down()
+  for elsewhere in played_on() {
+    load(tab, half_played())
+
+    // A link loads the page afresh, so it can only miss what's played after its question.
+    is_missed = not is_heard and question != :follow_link
+    if is_missed { load(tab, elsewhere, is_heard: false) }
+    _ = ask(tab, question)
+    if not is_missed { load(tab, elsewhere, is_heard: is_heard) }
+    tab.click("Tear them up")
+    expect saved_year(tab, :numbered(1742)) == json.encode(elsewhere)
+    expect notices(tab) == [nothing_torn_up]
+    tab.click("Dismiss")
+    shown = tab.texts(css(".gate-bar, .tag"))
+    tab.reload()
+    expect tab.texts(css(".gate-bar, .tag")) == shown
+  }
+}
+
+test "play in a different year stops no yes, and is kept" {
+  tab = open_tab(week_3_link)
+  wanted = ask(tab, each(Question.all))
+  other = sit_down()
+  choose(other, :wet)
+  clerk.stamp(other, :sunshine, "Admit")
+  tab.click("Tear them up")
+  expect tab.is_visible("Week {wanted.current.number} of 7") and notices(tab).is_empty()
+  expect saved_year(tab, :numbered(1742)) == json.encode(wanted)
+  expect saved_year(tab, :wet) == `{"year":"wet","past":[],"current":[["sunshine","admit"]]}`
 }
 
 test "taking back a year's only stamp leaves a year that has been won" {

@@ -1,7 +1,6 @@
 import json
 import test_tabs { BrowserTab, css, open_tab, wait }
-import ./clerk { choose, load, notices, on_desk, open_chooser, save_of, sit_down, stamp, work }
-import ./rules/career { Career }
+import ./clerk { choose, load, notices, on_desk, open_chooser, save_of, saved_year, sit_down, stamp, work }
 import ./rules/playing { half_played, perfect_plan, play }
 import ./rules/transcript { write_stamps }
 import ./rules/week { Refusal }
@@ -94,11 +93,6 @@ const unreadable_stamps =
 const question = "Tear up the stamps of The Year 1742?"
 
 fn link_to(season: Season) -> Text { "/?year={season.year()}&stamps={write_stamps(season)}" }
-
-// As text, so that the order of the stamps counts.
-fn saved_year(tab: BrowserTab, year: Year) -> Text {
-  json.encode(json.decode<Career>(tab.stored(:local, "career") else "").season_of(year))
-}
 
 test "a link's season is saved, and a reload doesn't bring it again" {
   tab = open_tab(link_to(half_played()))

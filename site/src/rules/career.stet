@@ -15,8 +15,8 @@ pub type Move = stamp(Traveler, Stamp) | blot(Traveler) | open_gate | go_back(we
 pub type Change =
   | play(shown: Season, move: Move)
   | turn_to(Year)
-  | start_over(Year)
-  | bring(season: Season, may_tear_up: Bool)
+  | bring(Season)
+  | tear_up(asked_about: Season, replacement: Season)
 
 pub fn Career.new() -> Career { Career { season: Season(:gentle) } }
 
@@ -64,16 +64,23 @@ pub fn Career.apply(edit self, change: Change) {
     identical(@season_of(year), old @season_of(year)) or match change {
       :play(shown, _) => year == shown.year() and year == old @season.year()
       :turn_to(_) => false
-      :start_over(chosen) => year == chosen
-      :bring(season, _) => year == season.year()
+      :bring(season) | :tear_up(_, season) => year == season.year()
+    }
+  }
+
+  // A yes tears up only the season that was asked about.
+  claim if change is :tear_up(asked_about, _) {
+    every year: Year {
+      identical(@season_of(year), old @season_of(year))
+        or (old @season_of(year)).is_copy_of(asked_about)
     }
   }
 
   match change {
     :play(shown, move) => @play(shown, move)
     :turn_to(year) => @turn_to(year)
-    :start_over(year) => @start_over(year)
-    :bring(season, may_tear_up) => @bring(season, may_tear_up)
+    :bring(season) => @bring(season)
+    :tear_up(asked_about, replacement) => @tear_up(asked_about, replacement)
   }
 }
 
@@ -117,32 +124,27 @@ fn Career.turn_to(edit self, year: Year) {
   @shelf.push(replace(edit @season, chosen))
 }
 
-// Puts a year on the desk with none of its stamps.
-fn Career.start_over(edit self, year: Year) {
-  claim @season.year() == year and @season.past.is_empty() and @season.current.stamps.size == 0
-  claim every other: Year {
-    other == year or identical(@season_of(other), old @season_of(other))
-  }
-
-  @turn_to(year)
-  @season = Season(year)
-}
-
-// Puts a season from a link on the desk, in place of this career's own season of that year.
-fn Career.bring(edit self, season: Season, may_tear_up: Bool) {
+// Puts a season from a link on the desk, unless this career's own would lose stamps by it.
+fn Career.bring(edit self, season: Season) {
   spec own = old @season_of(season.year())
-  claim if may_tear_up or not own.has_stamps_to_lose(season) {
-    identical(@season, season)
-  } else {
+  claim if own.has_stamps_to_lose(season) {
     identical(self, old self)
+  } else {
+    identical(@season, season)
   }
 
-  // Without a yes, every stamp that the year had is still there, in its week.
-  claim may_tear_up or @season_of(season.year()).has_every_stamp_of(own)
+  // Every stamp that the year had is still there, in its week.
+  claim @season_of(season.year()).has_every_stamp_of(own)
 
-  if not may_tear_up and @season_of(season.year()).has_stamps_to_lose(season) { return }
+  if @season_of(season.year()).has_stamps_to_lose(season) { return }
   @turn_to(season.year())
   @season = season
+}
+
+// Puts a season on the desk in place of the one that the clerk has agreed to tear up.
+fn Career.tear_up(edit self, asked_about: Season, replacement: Season) {
+  @turn_to(replacement.year())
+  @season = replacement
 }
 
 // A saved Career, before its stamps have been put to the rules.
