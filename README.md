@@ -86,15 +86,19 @@ The claims hold in every year, for any stamps in any order. Most are in site/src
   parting words just when they'll be gone once the gate opens. That includes anyone in the queue who's
   delayed in their visa's last week. Any other Delay gets its usual answer.
 - **No stamps are torn up without asking.** It's proved that turning to another year changes no year's
-  stamps, and that starting one over clears only that one. The page starts over, or goes back past
-  later stamps, only after a yes to a question, and no other move drops a past week's stamps. Without a
-  yes, a link leaves each stamp that its year already had, in the same week.
+  stamps, and that no move drops a past week's stamps. The page starts over, or goes back past later
+  stamps, only after a yes to a question. Without a yes, a link leaves each stamp that its year already
+  had, in the same week.
+- **A yes tears up only the stamps that you were asked about.** It's proved that a yes goes ahead just when
+  its year is the season that was asked about, to the order of its stamps, and otherwise changes nothing.
+  So play in a different year doesn't stop it. It's tested, for starting over, going back and links, that
+  this is the season which the tab had when it asked. So is that a refused yes gives a notice, and that
+  the tab catches up.
 - **Nothing that you do in one year changes another year's stamps.** It's proved that only `save.change`
   writes the save, and that each change it can be handed leaves every year but one as it was.
 - **A move changes only the season that you were looking at.** That's proved of giving a stamp, taking one
   back, opening the gate and going back. In a tab that has missed what another one played, these change
-  nothing, and it's tested that the tab then catches up. It doesn't hold for a yes to starting over or to a
-  link, which replaces the year as it then stands, with whatever another tab has played in it.
+  nothing, and it's tested that the tab then catches up.
 - **A damaged save loses only what it must.** A save holds only stamps, which are played again through
   the rules, so no season that's loaded can break one. It's proved that a rescue keeps each year's
   weeks as they were written, up to the first whose stamps break a rule, and reopens that week with no
@@ -125,8 +129,7 @@ The claims hold in every year, for any stamps in any order. Most are in site/src
   harvest's pairs, weeks and chaperone (Snow shields Seedlings from Frost, and North Wind dries Mud and
   Rain).
 - They end at the values that the rules return. That the buttons call the right rule, and that the page
-  draws its answer, is tested. So are the few lines of `save.change` itself, and that a yes is used only on
-  the year that the question named.
+  draws its answer, is tested. So are the few lines of `save.change` itself.
 - They're about calls that return, and none says that the page can't panic. The claims that it asks
   first, and those about what writes the save, rely on Stet's experimental model of a page.
 
@@ -194,8 +197,9 @@ the harvests' terms, and works from each traveler's stay. Below, the *tried year
   and not some other season. One that's cut off before "stamps" is a plain link to its year. The letters are
   in site/src/rules/transcript.stet, and must never change.
 - A link carries on from your season if it has your past weeks exactly, and your stamps on the desk begin
-  that week's. A yes to any other replaces the year as it then stands, as a yes to starting over does.
-  After a no, or a reload while the question is up, the link has to be opened again.
+  that week's. After a no, a yes that's refused, or a reload while the question is up, the link has to be
+  opened again.
+- A yes to going back follows the same rule as one to starting over, and puts its year back on the desk.
 - A link doesn't carry whose papers were open.
 - No numbered year has a visa that begins while the gate is frozen.
 - In a year without Sunshine, the desk opens on the first of Spring's followers who does come. In one

@@ -16,10 +16,6 @@ with Copier = BrowserCopier {}
 // follows a link.
 claim before Career.tear_up(_, _, _) { dialog.confirm returned true }
 
-claim before Career.play(_, shown, move) {
-  if move is :go_back(number) and shown.has_stamps_after(number) { dialog.confirm returned true }
-}
-
 // No button or key writes the save except by handing over a Change, which touches only one year.
 claim never uses Storage.set except [save.change]
 

@@ -62,9 +62,14 @@ pub fn close_almanac() { @wants_almanac = false }
 pub action go_back(number: Int) {
   skip if running
 
-  shown = @season
-  if shown.has_stamps_after(number) and not await may_tear_up("after week {number}") { return }
-  save.change(:play(shown, :go_back(number)))
+  if not @season.has_stamps_after(number) {
+    make(:go_back(number))
+    return
+  }
+
+  var earlier = copy @season
+  earlier.go_back(number)
+  _ = await ask_to_replace(earlier, "after week {number}")
 }
 
 pub fn turn_to(chosen: Year) { save.change(:turn_to(chosen)) }
@@ -74,15 +79,13 @@ pub action bring(brought: Season) {
   skip if running
 
   save.catch_up()
-  own = @career.season_of(brought.year())
-  if not own.has_stamps_to_lose(brought) {
+  if not @career.season_of(brought.year()).has_stamps_to_lose(brought) {
     save.change(:bring(brought))
-  } else if await may_tear_up(
+  } else if not await ask_to_replace(
+    brought,
     "of {brought.year().title()}",
     detail: "This browser has stamps of its own in that year, and the link’s would replace them.",
   ) {
-    save.change(:tear_up(own, brought))
-  } else {
     return
   }
 
@@ -105,17 +108,26 @@ pub fn draw(grade: Grade) -> Bool {
 pub action start_over() {
   skip if running
 
-  asked_about = @season
-  if not await may_tear_up("of {asked_about.year().title()}") { return }
-  save.change(:tear_up(asked_about, Season(asked_about.year())))
+  _ = await ask_to_replace(Season(@year), "of {@year.title()}")
 }
 
-fn may_tear_up(which: Str, detail: Str = "") -> Bool {
-  await dialog.confirm(
+// Asks to tear up this tab's season of the replacement's year, and says whether that was done.
+fn ask_to_replace(replacement: Season, which: Str, detail: Str = "") -> Bool {
+  asked_about = @career.season_of(replacement.year())
+  is_agreed = await dialog.confirm(
     "Tear up the stamps {which}?",
     detail: detail,
     accept: "Tear them up",
     decline: "Keep them",
     is_destructive: true,
   )
+  if not is_agreed { return false }
+  save.catch_up()
+  if not @career.season_of(asked_about.year()).is_same_as(asked_about) {
+    save.warn("Nothing was torn up, since another tab has changed {asked_about.year().title()}.")
+    return false
+  }
+
+  save.change(:tear_up(asked_about, replacement))
+  true
 }

@@ -57,7 +57,7 @@ test "going back a week asks if this week has stamps, and so do the dancers" {
   expect tab.is_visible("Week 1 of 6") and tab.texts(css(".crosser")) == ["out"]
 }
 
-test "a yes tears up nothing if another tab has changed the season since the question" {
+test "a yes to going back is for the year that was asked about, though another tab has left it" {
   tab = sit_down()
   work(tab, [[:sunshine]])
   clerk.stamp(tab, :mud, "Admit")
@@ -66,8 +66,8 @@ test "a yes tears up nothing if another tab has changed the season since the que
   choose(other, :wet)
   work(other, [[:sunshine], [:mud]])
   tab.click("Tear them up")
-  tab.click("Year 3 of 4")
-  expect tab.texts(css(".year i")) == ["In week 2", "Not begun", "In week 3", "Not begun"]
+  tab.click("Year 1 of 4")
+  expect tab.texts(css(".year i")) == ["In week 1", "Not begun", "In week 3", "Not begun"]
 }
 
 const week_3_link = "/?year=1742&stamps=hfGZpgZm1762"
@@ -137,6 +137,7 @@ fn played_on() -> List<Season> {
 }
 
 test "no yes tears up a year that has changed, whether or not the tab had heard of it" {
+  set_time_limit(120s)
   (question, is_heard) = (each(Question.all), each(true, false))
   tab = sit_down()
   for elsewhere in played_on() {

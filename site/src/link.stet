@@ -9,6 +9,7 @@ import ./rules/annals { first_number, last_number }
 import ./rules/season { Season }
 import ./rules/transcript { query_with_stamps, read_stamps }
 import ./rules/years { read_numbered }
+import ./save { warn }
 
 // This is a port so that a test can be a browser that won't copy.
 pub port Copier {
@@ -42,8 +43,6 @@ task follow_the_link {
     warn("That link’s stamps couldn’t be read, so nothing has changed. It may have been cut short.")
   }
 }
-
-fn warn(words: Str) { toasts.show(words, kind: :warning, duration: 0s) }
 
 pub view CopyLinks(season: Season, is_small: Bool = false) {
   // Copying a link never writes the save, which every change to the game does.

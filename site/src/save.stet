@@ -65,4 +65,4 @@ fn reopening(season: Season) -> Text {
 }
 
 // The notice stays until it's dismissed.
-fn warn(words: Str) { toasts.show(words, kind: :warning, duration: 0s) }
+pub fn warn(words: Str) { toasts.show(words, kind: :warning, duration: 0s) }

@@ -94,11 +94,10 @@ fn Career.play(edit self, shown: Season, move: Move) {
 
   claim @season.year() == old @season.year()
 
-  // A past week keeps its stamps, except in a move that the page has to ask about.
-  claim (move is :go_back(number) and shown.has_stamps_after(number))
-    or every week in old @season.past {
-      week.stamps.size == 0 or (@season.past + [@season.current]).has(week)
-    }
+  // A past week keeps its stamps.
+  claim every week in old @season.past {
+    week.stamps.size == 0 or (@season.past + [@season.current]).has(week)
+  }
 
   if @season != shown { return }
   match move {
@@ -106,7 +105,8 @@ fn Career.play(edit self, shown: Season, move: Move) {
     :stamp(who, stamp) => @season.stamp(who, stamp) catch _ { return }
     :blot(who) => @season.blot(who)
     :open_gate => @season.open_gate()
-    :go_back(number) => @season.go_back(number)
+    // Going back past later stamps needs a yes, and so is left to `tear_up`.
+    :go_back(number) => if not @season.has_stamps_after(number) { @season.go_back(number) }
   }
 }
 
@@ -143,6 +143,14 @@ fn Career.bring(edit self, season: Season) {
 
 // Puts a season on the desk in place of the one that the clerk has agreed to tear up.
 fn Career.tear_up(edit self, asked_about: Season, replacement: Season) {
+  // It goes ahead whatever has been played in other years, and whichever is on the desk.
+  claim if (old @season_of(replacement.year())).is_copy_of(asked_about) {
+    identical(@season, replacement)
+  } else {
+    identical(self, old self)
+  }
+
+  if not @season_of(replacement.year()).is_same_as(asked_about) { return }
   @turn_to(replacement.year())
   @season = replacement
 }

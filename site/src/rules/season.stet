@@ -302,6 +302,15 @@ pub spec fn Season.is_copy_of(self, other: Season) -> Bool {
     and every i, week in @past { week.is_copy_of(other.past[i]) }
 }
 
+// Unlike `==`, this minds the order of the stamps.
+pub fn Season.is_same_as(self, other: Season) -> Bool {
+  claim result == @is_copy_of(other)
+
+  self == other
+    and @current.in_order() == other.current.in_order()
+    and @past.map(week => week.in_order()) == other.past.map(week => week.in_order())
+}
+
 // Whether this book has just the season's stamps, in their order.
 pub spec fn StampBook.records(self, season: Season) -> Bool {
   @year == season.year()
