@@ -18,6 +18,11 @@ pub fn load(tab: BrowserTab, season: Season, is_heard: Bool = true) {
   tab.store(:local, "career", save_of(season), is_heard: is_heard)
 }
 
+// Every key that the browser has, with its text.
+pub fn storage_of(tab: BrowserTab) -> Map<Text, Text> {
+  Map.of(tab.stored_keys(:local), key => (key, tab.stored(:local, key) else panic("it's listed")))
+}
+
 // As text, so that the order of the stamps counts.
 pub fn saved_year(tab: BrowserTab, year: Year) -> Text {
   json.encode(json.decode<Career>(tab.stored(:local, "career") else "").season_of(year))
