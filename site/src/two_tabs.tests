@@ -1,7 +1,9 @@
 // Two tabs that act in the same instant. A browser has no lock on its storage, so each works from
 // what was there before, and hears of the other's writes only afterward.
+import json
 import test_tabs { BrowserTab, css, open_blank_tab }
-import ./clerk { choose, notices, open_chooser, storage_of }
+import ./clerk { choose, notices, open_chooser, save_of, saved_year, stamp, storage_of }
+import ./rules/playing { half_played, play }
 
 with test_tabs
 
@@ -49,4 +51,74 @@ test "two links that are opened together both keep their seasons" {
 
   choose(tab, :wet)
   expect tab.texts(css(".in-queue:has(.tag.admit) .name")) == ["Sunshine"]
+}
+
+// Every way in which a tab comes to write the save, each with 1742 half played.
+fn deeds_in_1742() -> List<List<Text>> {
+  plain = "/?year=1742"
+  [
+    [plain],
+    [plain, "Delay"],
+    [plain, "Take back the stamp on Frost"],
+    [plain, "Open the gate"],
+    [plain, "Take back the stamp on Frost", "Back a week"],
+    [plain, "Back a week", "Tear them up"],
+    [plain, "Start over", "Tear them up"],
+    ["/?year=1742&stamps=hfGZpgZmnZsijZqkZotlZZ2377"],
+    ["/?year=1742&stamps=FZGZ0929", "Tear them up"],
+    [plain, "The Year 1742", "A mild year"],
+    [plain, "The Year 1742", css("[data-year=early]")],
+  ]
+}
+
+fn carry_out(tab: BrowserTab, steps: [Text]) {
+  tab.visit(steps[0])
+  for press in steps[1..] { tab.click(press) }
+}
+
+type Save = under_one_key | played_here | damaged
+
+// Each has 1742 half played, the Wet Year in week 2 and the Frozen Year in week 3.
+fn storage_with(save: Save) -> Map<Text, Text> {
+  tab = open_blank_tab(browser: "earlier")
+  text = save_of(half_played(), shelf: [play(:wet, [[:sunshine]]), play(:frozen, [[], []])])
+  match save {
+    :under_one_key => tab.store(:local, "career", text)
+    :damaged => tab.store(:local, "career", text.replace(`[[],[]]`, `[[],[],[["bees","admit"]]]`))
+    :played_here => {
+      tab.visit("/?year=1742&stamps=hfGZpgZm1762")
+      choose(tab, :wet)
+      clerk.work(tab, [[:sunshine]])
+      choose(tab, :frozen)
+      clerk.work(tab, [[], []])
+    }
+  }
+
+  storage_of(tab)
+}
+
+test "nothing that's done in one year costs another its stamps, even in the same instant" {
+  set_time_limit(120s)
+  saved = storage_with(each(Save.all))
+  var stamped = play(:wet, [[:sunshine]])
+  stamped.stamp(:mud, :admit)
+  for steps in deeds_in_1742() {
+    var in_1742 = ""
+    tab = at_once(
+      saved,
+      it => {
+        it.visit("/")
+        choose(it, :wet)
+        stamp(it, :mud, "Admit")
+      },
+      it => {
+        carry_out(it, steps)
+        in_1742 = saved_year(it, :numbered(1742))
+      },
+    )
+    expect saved_year(tab, :numbered(1742)) == in_1742
+    expect saved_year(tab, :wet) == json.encode(stamped)
+    expect saved_year(tab, :frozen) == json.encode(play(:frozen, [[], []]))
+    tab.close()
+  }
 }
