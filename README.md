@@ -45,11 +45,17 @@ After the four come the years 1000 to 1999. All that holds in the four holds in 
   doesn't just carry on from where you are, it's followed only after a yes. A no changes nothing.
 - **In a save,** a number outside the annals is an unknown name.
 
-## A limit
+## Limits
 
 "Waiting" and "on course" don't promise that a harvest can still be saved. A villager complains only of
 what has happened, so a harvest is called lost once it's spoiled, one of its pair has gone, or too few
 weeks are left. The dancers do see a dead end before that.
+
+If two tabs change the same year in the same instant, either may win, since a browser has no lock on its
+storage. Writing a rescued year over its damaged text counts as a change to it.
+
+A tab that's still running a version of the page from before each year had its own key doesn't see newer
+play. What's played in it counts only in years that the newer page has never saved.
 
 ## The rules, and what's proved
 
@@ -95,7 +101,9 @@ The claims hold in every year, for any stamps in any order. Most are in site/src
   this is the season which the tab had when it asked. So is that a refused yes gives a notice, and that
   the tab catches up.
 - **Nothing that you do in one year changes another year's stamps.** It's proved that only `save.change`
-  writes the save, and that each change it can be handed leaves every year but one as it was.
+  writes the save, and that each change it can be handed leaves every year but one as it was. Each year
+  is saved under a key of its own, so this holds for tabs that act in the same instant too. That's tested,
+  for each button and link that writes the save.
 - **A move changes only the season that you were looking at.** That's proved of giving a stamp, taking one
   back, opening the gate and going back. In a tab that has missed what another one played, these change
   nothing, and it's tested that the tab then catches up.
@@ -103,8 +111,8 @@ The claims hold in every year, for any stamps in any order. Most are in site/src
   the rules, so no season that's loaded can break one. It's proved that a rescue keeps each year's
   weeks as they were written, up to the first whose stamps break a rule, and reopens that week with no
   stamps. The same year stays on the desk, and a year is listed as cut short just when it has lost a
-  stamp. Reading the text, and turning that list into a notice, are only tested. If the text can't be
-  read, as when it has an unknown name, no year is rescued from it.
+  stamp. Reading the text, and turning that list into a notice, are only tested. If a key's text can't
+  be read, as when it has an unknown name, no year is rescued from it.
 - **A numbered year keeps within the annals' bounds.** Each year is checked as the page is built, for too
   few travelers or harvests, a traveler whom no harvest needs, and a season, a limit or a visa that's out
   of bounds. It's proved that no year can skip that check. That the check itself is right is only tested.
@@ -129,7 +137,8 @@ The claims hold in every year, for any stamps in any order. Most are in site/src
   harvest's pairs, weeks and chaperone (Snow shields Seedlings from Frost, and North Wind dries Mud and
   Rain).
 - They end at the values that the rules return. That the buttons call the right rule, and that the page
-  draws its answer, is tested. So are the few lines of `save.change` itself.
+  draws its answer, is tested. So is all reading and writing of the browser's storage, in save.stet and
+  ledger.stet.
 - They're about calls that return, and none says that the page can't panic. The claims that it asks
   first, and those about what writes the save, rely on Stet's experimental model of a page.
 
@@ -169,8 +178,10 @@ the harvests' terms, and works from each traveler's stay. Below, the *tried year
   stays lost, some harvest needs each traveler in the queue, and the same play gathers the same harvests
   in any two seasons that it treats as one.
 - **Saving.** Drawn saves, with stamps that are refused for each reason, are opened in the page. The
-  notice, each year's stamps and the copy of the old text are read back. Full storage, a second tab and
-  text that isn't a save are only sampled. The buttons and keys are pressed in the Wet Year, and the
+  notice, each year's stamps and the copy of the old text are read back. Those saves have every year under one
+  key. Damage under a year's own key, full storage, a second tab and text that isn't a save are only
+  sampled. The tests stage two tabs' writes in one instant, and real tabs were raced by hand, in Chromium.
+  The buttons and keys are pressed in the Wet Year, and the
   annals' own in 1742, with four other years won, and their stamps are read back after each press.
 
 ## Where the brief was silent
@@ -182,10 +193,15 @@ the harvests' terms, and works from each traveler's stay. Below, the *tried year
 - The dancers advise a winning week that changes the fewest of your Admits and Expels, and among those
   one with the fewest crossers. A Delay counts as no stamp. They name only those whose stamp you still
   have to give or change, and if you've stamped a crosser and nothing is left to do, they say so.
+- Each year that's played is saved under its own key, such as "career/1742", and the year on the desk under
+  "career/desk". A save that has every year under "career" still loads, and counts for any year with no key
+  of its own. It's written only to mend it.
+- Play that couldn't be saved is tried again with each move. It gives way, with a notice, if another tab
+  saves play in the same year meanwhile.
 - A notice names each year of a save that was cut short, and the week where it reopens. If the refused
   stamps come after a year's last week, it says that they alone are lost. Text that isn't in a save's
-  form, such as one with an unknown name, begins a new game with a notice, though a tab that already
-  has a game open keeps that one. A notice stays until it's dismissed, and a reload brings it back
+  form, such as one with an unknown name, gives a notice and loses all that was under its key, though a tab
+  that already has a game open keeps that one. A notice stays until it's dismissed, and a reload brings it back
   only until your next move is saved.
 - Before a damaged save is written over, its text is copied to the key "career.unread", or
   "career.unread.2" and so on for later ones. If there's no room for the copy, nothing is saved.
@@ -212,11 +228,12 @@ the harvests' terms, and works from each traveler's stay. Below, the *tried year
 
 ## The code
 
-In site/src, rules/ has the rules, game.stet the state, save.stet the saving, chooser.stet and link.stet
-the ways to a year, desk/ and almanac/ the two screens, art/ the drawings and words/ the writing.
+In site/src, rules/ has the rules, game.stet the state, save.stet and ledger.stet the saving, chooser.stet
+and link.stet the ways to a year, desk/ and almanac/ the two screens, art/ the drawings and words/ the writing.
 
 The page uses Stet's look, data_table, tabs, dialog, toasts, tooltips, shortcuts and icons. It leaves
-out extra/undo, since a season already holds its past weeks and they have to outlast a reload. Letters
+out storage's slot, whose one key two tabs would race for, and its records, which load only after the
+first screen is drawn. It leaves out extra/undo, since a season already holds its past weeks and they have to outlast a reload. Letters
 aren't toasts, since they should stay to be read again. The register is a chart, so it isn't a
 data_table, and nor are the chooser's years, which are buttons. A year's number goes in a plain field and
 not a combobox, since a thousand numbers are nothing to browse.

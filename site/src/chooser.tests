@@ -1,5 +1,5 @@
 import test_tabs { BrowserTab, css }
-import ./clerk { choose, on_desk, open_chooser, save_of, sit_down, work }
+import ./clerk { choose, on_desk, open_chooser, save_of, sit_down, storage_of, work }
 import ./rules/playing { perfect_plan, play }
 
 with test_tabs
@@ -26,12 +26,12 @@ test "anything but a number in the annals is refused, and changes nothing" {
   typed = each("999", "2000", "17.5", "spring", "", "wet", "17 42", "99999999999999999999")
   tab = sit_down()
   work(tab, [[:sunshine]])
-  saved = tab.stored(:local, "career")
+  saved = storage_of(tab)
   open_chooser(tab)
   tab.type("Year’s number", typed)
   tab.click("Open that year")
   expect tab.texts(css(".refusal")) == ["Type a whole number from 1000 to 1999."]
-  expect on_desk(tab) == "Year 1 of 4" and tab.stored(:local, "career") == saved
+  expect on_desk(tab) == "Year 1 of 4" and storage_of(tab) == saved
 }
 
 test "a typed number opens its year, whatever spaces are around it" {
@@ -51,7 +51,7 @@ test "the desk's keys do nothing while a number is typed" {
   tab = sit_down()
   open_chooser(tab)
   for key in ["a", "g"] { tab.press_in("Year’s number", key) }
-  expect tab.stored(:local, "career") is none
+  expect storage_of(tab).is_empty()
 }
 
 test "the numbered years that have been begun are listed in order, and each keeps its stamps" {
@@ -122,18 +122,19 @@ test "the last bitter year is drawn, though it has been looked at, and then none
   tab.store(:local, "career", save_of(Season(:wet), shelf: shelf), is_heard: is_heard)
   ask_for(tab, :bitter)
   expect numbered_on_desk(tab) == last and not tab.is_visible(none_left)
-  saved = tab.stored(:local, "career")
+  saved = storage_of(tab)
   ask_for(tab, :bitter)
-  expect tab.is_visible(none_left) and tab.stored(:local, "career") == saved
+  expect tab.is_visible(none_left) and storage_of(tab) == saved
 }
 
 test "with every bitter year begun, the chooser and the almanac both say that none is left" {
   tab = sit_down()
-  saved = save_of(
+  text = save_of(
     play(:frozen, perfect_plan(:frozen)),
     shelf: bitter_years().map(year => play(year, [[]])),
   )
-  tab.store(:local, "career", saved)
+  tab.store(:local, "career", text)
+  saved = storage_of(tab)
   ask_for(tab, :bitter)
   expect tab.is_visible(none_left) and listed(tab).size == bitter_years().size
   tab.click("Dismiss")
@@ -142,7 +143,7 @@ test "with every bitter year begun, the chooser and the almanac both say that no
   tab.click("On to another bitter year")
   expect tab.is_visible(none_left)
     and tab.texts(css(".title-page h2")) == ["The Year the Gate Froze"]
-  expect tab.stored(:local, "career") == saved
+  expect storage_of(tab) == saved
 }
 
 test "the fourth year's almanac goes on to a bitter year of the annals" {

@@ -8,14 +8,15 @@ import ./rules/years { Year }
 
 pub fn sit_down() -> BrowserTab { open_tab("/") }
 
-// The text of a save that has this season on the desk.
+// The text of a save that has this season on the desk, and every year under one key.
 pub fn save_of(season: Season, shelf: [Season] = []) -> Text {
   `{"season":` + json.encode(season) + `,"shelf":` + json.encode(shelf) + "}"
 }
 
 // Puts a season on the desk, as if another tab had played it.
 pub fn load(tab: BrowserTab, season: Season, is_heard: Bool = true) {
-  tab.store(:local, "career", save_of(season), is_heard: is_heard)
+  tab.store(:local, "career/{season.year()}", json.encode(season), is_heard: is_heard)
+  tab.store(:local, "career/desk", season.year().name(), is_heard: is_heard)
 }
 
 // Every key that the browser has, with its text.
@@ -25,7 +26,9 @@ pub fn storage_of(tab: BrowserTab) -> Map<Text, Text> {
 
 // As text, so that the order of the stamps counts.
 pub fn saved_year(tab: BrowserTab, year: Year) -> Text {
-  json.encode(json.decode<Career>(tab.stored(:local, "career") else "").season_of(year))
+  if tab.stored(:local, "career/{year}") is some(text) { return text }
+  whole = tab.stored(:local, "career") else return json.encode(Season(year))
+  json.encode(json.decode<Career>(whole).season_of(year))
 }
 
 pub fn call(tab: BrowserTab, who: Traveler) { tab.click(css(".index-tab[data-tip='{who.title}']")) }

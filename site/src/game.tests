@@ -1,7 +1,6 @@
 import json
 import test_tabs { BrowserTab, css, open_tab, wait }
-import ./clerk { choose, load, notices, save_of, saved_year, sit_down, work }
-import ./rules/career { Career }
+import ./clerk { choose, load, notices, saved_year, sit_down, storage_of, work }
 import ./rules/playing { half_played, perfect_plan, play }
 import ./rules/season { Season }
 
@@ -10,11 +9,11 @@ with test_tabs
 test "a tab that has been asleep doesn't wind back the year that another has played" {
   tab = sit_down()
   work(tab, [[:sunshine]])
-  elsewhere = save_of(play(:wet, perfect_plan(:wet)[..6]))
-  tab.store(:local, "career", elsewhere, is_heard: false)
+  load(tab, play(:wet, perfect_plan(:wet)[..6]), is_heard: false)
+  elsewhere = storage_of(tab)
   tab.click("Back a week")
   expect tab.texts(css(".gate-bar h2")) == ["Week 7 of 8"]
-  expect tab.stored(:local, "career") == elsewhere
+  expect storage_of(tab) == elsewhere
 
   // It has caught up, so its next press counts.
   tab.click("Back a week")
@@ -33,9 +32,10 @@ test "redoing a finished year from week 1 asks before its stamps are torn up" {
   tab = sit_down()
   won = play(:gentle, perfect_plan(:gentle))
   load(tab, won)
+  saved = storage_of(tab)
   tab.click("Read the almanac")
   tab.click("Redo from week 1")
-  expect tab.stored(:local, "career") == save_of(won)
+  expect storage_of(tab) == saved
   tab.click("Keep them")
   expect tab.is_visible("7 of 7 harvests gathered")
   tab.click("Redo from week 1")
@@ -265,7 +265,6 @@ test "no button or key in one year changes another year's stamps" {
   for press in presses {
     if press.size == 1 { tab.press(press) } else { tab.click(press) }
     wait(2s)
-    stored = json.decode<Career>(tab.stored(:local, "career") else "")
-    expect others.all(other => stored.season_of(other.year()) == other)
+    expect others.all(other => saved_year(tab, other.year()) == json.encode(other))
   }
 }

@@ -1,6 +1,9 @@
 import json
 import test_tabs { BrowserTab, css, open_tab, wait }
-import ./clerk { choose, load, notices, on_desk, open_chooser, save_of, saved_year, sit_down, stamp, work }
+import ./clerk {
+  choose, load, notices, on_desk, open_chooser, save_of, saved_year, sit_down, stamp, storage_of,
+  work,
+}
 import ./rules/playing { half_played, perfect_plan, play }
 import ./rules/transcript { write_stamps }
 import ./rules/week { Refusal }
@@ -56,10 +59,10 @@ test "a link to no year gives a notice, and leaves the desk as it was" {
   name = each("2000", "abc", "999", "", "gentle", "1742.0")
   tab = sit_down()
   choose(tab, :wet)
-  saved = tab.stored(:local, "career")
+  saved = storage_of(tab)
   tab.visit("/?year={name}")
   expect notices(tab) == [no_such_year]
-  expect on_desk(tab) == "Year 3 of 4" and tab.stored(:local, "career") == saved
+  expect on_desk(tab) == "Year 3 of 4" and storage_of(tab) == saved
 }
 
 test "a numbered year's almanac has its link, and the old four have none" {
@@ -118,12 +121,12 @@ test "a link whose year or stamps can't be read gives a notice, and changes noth
   )
   tab = open_tab(link)
   expect notices(tab) == [notice]
-  expect on_desk(tab) == "Year 1 of 4" and tab.stored(:local, "career") is none
-  saved = save_of(Season(:wet), shelf: [play(:numbered(1742), [[:sunshine]])])
-  tab.store(:local, "career", saved)
+  expect on_desk(tab) == "Year 1 of 4" and storage_of(tab).is_empty()
+  tab.store(:local, "career", save_of(Season(:wet), shelf: [play(:numbered(1742), [[:sunshine]])]))
+  saved = storage_of(tab)
   tab.visit(link)
   expect notices(tab) == [notice] and not tab.is_visible(question)
-  expect on_desk(tab) == "Year 3 of 4" and tab.stored(:local, "career") == saved
+  expect on_desk(tab) == "Year 3 of 4" and storage_of(tab) == saved
 }
 
 fn half_played_and(change: fn(edit Season) fails Refusal) -> Season {
@@ -145,14 +148,14 @@ test "a link asks before it replaces this browser's own stamps" {
     play(:numbered(1742), [[:seedlings, :sunshine]]),
   )
   won = play(:gentle, perfect_plan(:gentle))
-  saved = each(save_of(own, shelf: [won]), save_of(won, shelf: [own]))
   tab = sit_down()
-  tab.store(:local, "career", saved)
+  tab.store(:local, "career", each(save_of(own, shelf: [won]), save_of(won, shelf: [own])))
+  saved = storage_of(tab)
   tab.visit(link_to(half_played()))
-  expect tab.is_visible(question) and tab.stored(:local, "career") == saved
+  expect tab.is_visible(question) and storage_of(tab) == saved
   tab.click("Keep them")
   tab.reload()
-  expect not tab.is_visible(question) and tab.stored(:local, "career") == saved
+  expect not tab.is_visible(question) and storage_of(tab) == saved
   tab.visit(link_to(half_played()))
   tab.click("Tear them up")
   expect on_desk(tab) == "The Year 1742" and tab.is_visible("Week 3 of 7")
@@ -191,8 +194,9 @@ test "a link asks about the stamps that were rescued from a damaged save" {
     `{"season":{"year":"1742","past":[[["snow","expel"]],[["frost","admit"]]],"current":[]}}`
   tab = sit_down()
   tab.store(:local, "career", damaged, is_heard: false)
+  saved = storage_of(tab)
   tab.visit(link_to(half_played()))
-  expect tab.is_visible(question) and tab.stored(:local, "career") == damaged
+  expect tab.is_visible(question) and storage_of(tab) == saved
   tab.click("Tear them up")
   expect saved_year(tab, :numbered(1742)) == json.encode(half_played())
   expect tab.stored(:local, "career.unread") == damaged
@@ -217,9 +221,9 @@ test "a finished season's link opens its almanac, after a question too" {
 
 // Copies with stamps, and gives the link from its path on.
 fn copy_with_stamps(tab: BrowserTab) -> Text {
-  (saved, address) = (tab.stored(:local, "career"), tab.address())
+  (saved, address) = (storage_of(tab), tab.address())
   tab.click("Copy with stamps")
-  expect tab.stored(:local, "career") == saved and tab.address() == address
+  expect storage_of(tab) == saved and tab.address() == address
   (site, some(query)) = (tab.copied() else "").cut('?') else panic("no link was copied")
   expect site.starts_with("http") and site.ends_with("/")
   expect query.size <= 250 and not query.has(' ') and query[query.size - 1].is_digit()

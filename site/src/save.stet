@@ -2,56 +2,124 @@
 import json
 import storage
 import widgets/toasts
-import ./rules/career { Career, CareerBook, Change }
+import ./ledger { Ledger, Part, key_prefix, part_at }
+import ./rules/career { Change }
 import ./rules/season { Season }
+import ./rules/years { Year }
 
-const save_key = "career"
+live other_tabs = storage.watch(key_prefix, on.outside_change: catch_up())
 
-// The slot refuses a damaged save. So it copies that text to "career.unread" before it writes over
-// it, and writes nothing if there's no room for the copy.
-live slot = storage.slot(save_key, Career())
-live other_tabs = storage.watch(save_key, on.outside_change: look_over())
+var ledger = Ledger(stored_texts())
 
-var last_seen: Text? = none
+// The damaged texts that a notice has told of.
+var told = Map<Part, Text>()
 
-// This stands in for a damaged save until the next change is made.
-var rescued: Career? = none
+// What this tab has done that the browser hasn't taken. While there's any, the desk stays on the
+// tab's own year.
+var unsaved_seasons = Map<Year, Season>()
+var unsaved_desk: Year? = none
 
-pub live career = @rescued else @slot.value
+live saved = @ledger.career()
+pub live career = @saved.overlaid(@unsaved_seasons.values(), @unsaved_desk)
 
-task open_the_save { look_over() }
+task open_the_save { tell_of_damage(had_game: false) }
 
 // This takes a Change and not a closure, so that no caller can replace the whole career.
 pub fn change(wanted: Change) {
-  // A tab that has been asleep may not have heard of the damage.
-  look_over()
-  if @rescued.take() is some(kept) { @slot.set(kept) }
-  @slot.change(it => it.apply(wanted))
-  @last_seen = Storage.get(:local, save_key)
+  catch_up()
+  was_saved = @unsaved_desk is none
+  var changed = copy @career
+  changed.apply(wanted)
+
+  // A change touches only the year that it leaves on the desk.
+  desk = changed.season.year()
+  @unsaved_seasons[desk] = changed.season
+  @unsaved_desk = desk
+  forget_what_is_saved()
+  write_out()
+
+  // Only what's read back counts as saved.
+  catch_up()
+  if was_saved and @unsaved_desk is not none { warn("Your changes couldn't be saved.") }
 }
 
-// Takes in whatever other tabs have saved while this one was asleep.
+// Takes in whatever has been saved since this tab last looked, even while it was asleep.
 pub fn catch_up() {
-  look_over()
-  @slot.read_again()
+  texts = stored_texts()
+  if texts == @ledger.texts { return }
+  (before, had_game) = (@saved, @ledger.has_read_anything())
+  @ledger.take_in(texts)
+  tell_of_damage(had_game: had_game)
+
+  // Unsaved play gives way, or it would later be written over what the other tab has played.
+  for year, own in copy @unsaved_seasons {
+    theirs = @saved.season_of(year)
+    is_news = not (theirs.is_same_as(before.season_of(year)) or theirs.is_same_as(own))
+    if is_news and theirs.is_begun() {
+      _ = @unsaved_seasons.swap_remove(year)
+      warn("Another tab has played {year.title()}, and that replaces what couldn’t be saved here.")
+    }
+  }
+
+  forget_what_is_saved()
 }
 
-fn look_over() {
-  stored = Storage.get(:local, save_key)
-  if stored == @last_seen { return }
-  @last_seen = stored
-  @rescued = none
-  text = stored else return
-  if json.try_decode<Career>(text) is not none { return }
-  if json.try_decode<CareerBook>(text) is some(book) {
-    (kept, cut_short) = book.rescue()
-    @rescued = kept
-    news = cut_short.map(year => "{reopening(kept.season_of(year))} ").join("")
-    warn("Your save had stamps that the rules refuse. {news}The rest is as you left it.")
-  } else if @slot.found is none {
-    warn("Your save couldn’t be read, so a new game has begun.")
-  } else {
+fn stored_texts() -> Map<Part, Text> {
+  var texts = Map<Part, Text>()
+  for key in Storage.keys(:local) {
+    part = part_at(key) else continue
+    texts[part] = Storage.get(:local, key) else continue
+  }
+
+  texts
+}
+
+fn forget_what_is_saved() {
+  @unsaved_seasons.retain((year, season) => not season.is_same_as(@saved.season_of(year)))
+  if @unsaved_seasons.is_empty() and @unsaved_desk == @saved.season.year() { @unsaved_desk = none }
+}
+
+// Writes only the parts that are damaged or that this tab has changed, as far as there's room.
+fn write_out() {
+  for part, _ in @ledger.damage {
+    if not (set_aside(@ledger.texts[part]) and write(part, @ledger.mended(part))) { return }
+  }
+
+  for year, season in @unsaved_seasons { _ = write(:year(year), json.encode(season)) }
+
+  if @unsaved_desk is some(year) and year != @saved.season.year() { _ = write(:desk, year.name()) }
+}
+
+fn write(part: Part, text: Str) -> Bool { Storage.set(:local, part.key(), text) }
+
+// Keeps a copy of a damaged text that's about to be written over, and says whether there was room.
+fn set_aside(text: Str) -> Bool {
+  var key = "{key_prefix}.unread", number = 1
+  while Storage.get(:local, key) is some(kept) {
+    if kept == text { return true }
+    number += 1
+    key = "{key_prefix}.unread.{number}"
+  }
+
+  Storage.set(:local, key, text)
+}
+
+fn tell_of_damage(had_game: Bool) {
+  news = @ledger.damage.filter((part, _) => @told.get(part) != @ledger.texts[part]).values()
+  @told = Map.of(@ledger.damage.keys(), part => (part, @ledger.texts[part]))
+  if news.any(damage => damage is :refused_stamps(_)) {
+    cut_short = news.flat_map(damage => if damage is :refused_stamps(years) { years } else { [] })
+    reopenings = cut_short.map(year => "{reopening(@saved.season_of(year))} ").join("")
+    warn("Your save had stamps that the rules refuse. {reopenings}The rest is as you left it.")
+  }
+
+  if not news.has(:unreadable) { return }
+  if had_game {
     warn("Your save couldn’t be read, so the game that’s open here will take its place.")
+  } else if @ledger.has_read_anything() {
+    warn("Part of your save couldn’t be read. The rest is as you left it.")
+  } else {
+    warn("Your save couldn’t be read, so a new game has begun.")
   }
 }
 

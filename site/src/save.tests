@@ -1,8 +1,8 @@
 import json
 import random
 import test_tabs { BrowserTab, css }
-import ./clerk { choose, notices, on_desk, sit_down, stamp, work }
-import ./rules/career { Career }
+import ./clerk { choose, notices, on_desk, saved_year, sit_down, stamp, work }
+import ./ledger { Part, part_at }
 import ./rules/playing { drawn_season, perfect_plan, play, reopened, tried_years }
 import ./rules/season { Season, StampBook }
 import ./rules/travelers { Stamp, Traveler }
@@ -71,16 +71,14 @@ test "a link to a numbered year with a refused stamp opens it as it's rescued" {
 test "every year can be begun, and each keeps its own stamps" {
   set_time_limit(120s)
   shelf = years.numbered_years().map(year => play(year, [[], []]))
-  tab = open_with(clerk.save_of(Season(:gentle), shelf: shelf))
+  whole = clerk.save_of(Season(:gentle), shelf: shelf)
+  tab = open_with(whole)
   choose(tab, :numbered(1742))
   work(tab, [[]])
   tab.reload()
   expect tab.is_visible("Week 4 of 7") and notices(tab).is_empty()
-  stored = json.decode<Career>(tab.stored(:local, "career") else "")
-  expect shelf
-      .filter(season => stored.season_of(season.year()) != season)
-      .map(season => season.year())
-    == [:numbered(1742)]
+  expect tab.stored_keys(:local) == ["career", "career/1742", "career/desk"]
+  expect tab.stored(:local, "career") == whole
 }
 
 test "the notice names the years that were cut short, though they aren't on the desk" {
@@ -117,6 +115,51 @@ test "text that isn't a save begins a new game, and a notice says so" {
   expect notices(tab).is_empty() and tab.texts(css(".crosser")) == ["in"]
 }
 
+test "every part of a save has a key of its own, and is found by it" {
+  parts = [Part.whole, Part.desk] + years.all_years().map(year => Part.year(year))
+  expect parts.all(part => part_at(part.key()) == part)
+  expect ["career.unread", "career/", "careers", "career/2000"].all(key => part_at(key) is none)
+}
+
+test "a year's own key counts before the one that has every year" {
+  tab = open_with(clerk.save_of(play(:wet, [[:sunshine], []]), shelf: [play(:early, [[]])]))
+  tab.click("Start over")
+  tab.click("Tear them up")
+  choose(tab, :early)
+  tab.reload()
+  tab.click("Year 2 of 4")
+  expect tab.texts(css(".year i")) == ["Not begun", "In week 2", "Not begun", "Not begun"]
+}
+
+test "damage under one year's key costs only that year, and its text is kept" {
+  part_lost = "Part of your save couldn’t be read. The rest is as you left it."
+  sound = `{"year":"wet","past":[[["sunshine","admit"]],[["mud","admit"]]],"current":[]}`
+  (key, text, notice, wet_year) = each(
+    (
+      "career/wet",
+      sound.replace("mud", "bees"),
+      refusal_notice("The Wet Year reopens at week 2."),
+      "In week 2",
+    ),
+    ("career/wet", sound.replace("mud", "sleet"), part_lost, "Not begun"),
+    ("career/wet", sound.replace("wet", "gentle"), part_lost, "Not begun"),
+    ("career/desk", "2000", part_lost, "In week 3"),
+  )
+  tab = sit_down()
+  work(tab, [[:sunshine]])
+  tab.store(:local, "career/wet", sound, is_heard: false)
+  tab.store(:local, key, text, is_heard: false)
+  tab.store(:local, "career.unread", "an earlier one")
+  tab.reload()
+  expect notices(tab) == [notice] and tab.is_visible("Week 2 of 6")
+  work(tab, [[]])
+  tab.reload()
+  tab.click("Year 1 of 4")
+  expect tab.texts(css(".year i")) == ["In week 3", "Not begun", wet_year, "Not begun"]
+  expect notices(tab).is_empty() and tab.stored(:local, "career.unread") == "an earlier one"
+  expect tab.stored(:local, "career.unread.2") == text
+}
+
 test "there's no notice for a sound save, or for none at all" {
   tab = sit_down()
   expect notices(tab).is_empty()
@@ -135,7 +178,7 @@ test "a dismissed notice stays away, in the tab that moves and in another" {
     expect notices(each_tab).is_empty() and each_tab.texts(css(".crosser")) == ["out", "in"]
   }
 
-  expect tab.stored_keys(:local) == ["career", "career.unread"]
+  expect tab.stored_keys(:local) == ["career", "career.unread", "career/wet"]
 }
 
 test "an open tab tells of a damaged save, even one that it slept through" {
@@ -152,15 +195,17 @@ test "an open tab tells of a damaged save, even one that it slept through" {
 }
 
 test "an open tab keeps its game when the save turns into something else" {
-  is_heard = each(true, false)
-  tab = sit_down()
+  (is_heard, key) = (each(true, false), each("career", "career/gentle"))
+  tab = open_with(clerk.save_of(play(:wet, [[]]), shelf: [play(:early, [[]])]))
+  choose(tab, :gentle)
   work(tab, [[:sunshine]])
-  tab.store(:local, "career", "not a save", is_heard: is_heard)
+  tab.store(:local, key, "not a save", is_heard: is_heard)
   stamp(tab, :mud, "Admit")
   expect notices(tab)
     == ["Your save couldn’t be read, so the game that’s open here will take its place."]
   tab.reload()
   expect tab.is_visible("Week 2 of 6") and tab.stored(:local, "career.unread") == "not a save"
+  expect saved_year(tab, :early) == json.encode(play(:early, [[]]))
 }
 
 test "a rescued year can be played while nothing can be saved, and the old text is kept" {
@@ -168,6 +213,7 @@ test "a rescued year can be played while nothing can be saved, and the old text 
   tab.set_storage_full(true)
   work(tab, [[:mud], []])
   expect tab.is_visible("Week 4 of 8") and tab.stored(:local, "career") == save_with_early_bees()
+  expect tab.stored_keys(:local) == ["career"]
   tab.set_storage_full(false)
   work(tab, [[]])
   tab.reload()
@@ -276,8 +322,7 @@ test "each year of a drawn save keeps just the weeks before its first refused st
 
     // Turning to another year saves them all.
     choose(tab, tried_years[(at + 1) % tried_years.size])
-    loaded = json.decode<Career>(tab.stored(:local, "career") else "")
-    expect tried_years.map(year => json.encode(loaded.season_of(year)))
+    expect tried_years.map(year => saved_year(tab, year))
       == expected.map(season => json.encode(season))
     expect tab.stored_keys(:local).any(key => tab.stored(:local, key) == text)
       == not news.is_empty()

@@ -1,14 +1,13 @@
-// Two tabs that act in the same instant. A browser has no lock on its storage, so each works from
-// what was there before, and hears of the other's writes only afterward.
+// Two tabs that share one save.
 import json
-import test_tabs { BrowserTab, css, open_blank_tab }
+import test_tabs { BrowserTab, css, open_blank_tab, open_tab }
 import ./clerk { choose, notices, open_chooser, save_of, saved_year, stamp, storage_of }
 import ./rules/playing { half_played, play }
 
 with test_tabs
 
-// The second tab is in a browser of its own, so that neither hears the other. Its writes then land
-// on top of the first one's.
+// Has two tabs act in the same instant, so that each works from what was stored before. The second
+// is in a browser of its own, and its writes then land on top of the first one's.
 fn at_once(saved: Map<Text, Text>, first: fn(BrowserTab), second: fn(BrowserTab)) -> BrowserTab {
   (tab, other) = (open_blank_tab(), open_blank_tab(browser: "other"))
   for each_tab in [tab, other] {
@@ -121,4 +120,45 @@ test "nothing that's done in one year costs another its stamps, even in the same
     expect saved_year(tab, :frozen) == json.encode(play(:frozen, [[], []]))
     tab.close()
   }
+}
+
+// A tab with two weeks of 1742 that it had no room to save, though there's room now.
+fn left_unsaved() -> BrowserTab {
+  tab = open_tab("/?year=1742")
+  tab.set_storage_full(true)
+  clerk.work(tab, [[:sunshine], []])
+  tab.set_storage_full(false)
+  tab
+}
+
+test "unsaved play is kept while another tab saves a different year, and is saved after it" {
+  tab = left_unsaved()
+  other = open_tab("/")
+  choose(other, :wet)
+  clerk.work(other, [[:sunshine]])
+  clerk.work(tab, [[]])
+  expect saved_year(tab, :numbered(1742))
+    == json.encode(play(:numbered(1742), [[:sunshine], [], []]))
+  expect saved_year(tab, :wet) == json.encode(play(:wet, [[:sunshine]]))
+}
+
+test "unsaved play gives way to what another tab saves in the same year, and a notice says so" {
+  tab = left_unsaved()
+  clerk.load(tab, half_played(), is_heard: each(true, false))
+  choose(tab, :numbered(1742))
+  expect notices(tab).first()
+    == "Another tab has played The Year 1742, and that replaces what couldn’t be saved here."
+  expect tab.is_visible("1 of 2 crossings")
+  expect saved_year(tab, :numbered(1742)) == json.encode(half_played())
+}
+
+test "making room by clearing the browser's storage doesn't cost the unsaved play" {
+  tab = open_tab("/?year=1742&stamps=hfGZpgZm1762")
+  tab.set_storage_full(true)
+  clerk.work(tab, [[:snow]])
+  tab.set_storage_full(false)
+  for key in tab.stored_keys(:local) { tab.store(:local, key, none) }
+  clerk.work(tab, [[]])
+  tab.reload()
+  expect tab.is_visible("Week 5 of 7")
 }

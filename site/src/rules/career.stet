@@ -7,7 +7,7 @@ import ./years { Year, all_years, numbered_years }
 
 // Other files can't write the fields, so a season changes only in the ways below.
 pub type Career { pub readonly season: Season, shelf: List<Season> = [] }
-pub Career is Json
+pub Career is Json { is_saved = true }
 
 pub type Move = stamp(Traveler, Stamp) | blot(Traveler) | open_gate | go_back(week: Int)
 
@@ -32,6 +32,21 @@ pub fn Career.season_of(self, year: Year) -> Season {
 
   if @season.year() == year { return @season }
   @shelf.first_where(season => season.year() == year) else Season(year)
+}
+
+// This career with newer seasons in place of its own, and perhaps another year on the desk.
+pub fn Career.overlaid(self, newer: [Season], desk: Year?) -> Career {
+  claim result.season.year() == (desk else @season.year())
+  claim every year: Year {
+    identical(
+      result.season_of(year),
+      newer.first_where(season => season.year() == year) else @season_of(year),
+    )
+  }
+
+  year = desk else @season.year()
+  season = newer.first_where(other => other.year() == year) else @season_of(year)
+  Career { season, shelf: newer + [@season] + @shelf }
 }
 
 // The numbered years that have been begun, in number order.
@@ -66,6 +81,11 @@ pub fn Career.apply(edit self, change: Change) {
       :turn_to(_) => false
       :bring(season) | :tear_up(_, season) => year == season.year()
     }
+  }
+
+  // So saving the year that's left on the desk saves the whole change.
+  claim every year: Year {
+    identical(@season_of(year), old @season_of(year)) or year == @season.year()
   }
 
   // A yes tears up only the season that was asked about.
