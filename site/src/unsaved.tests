@@ -1,5 +1,11 @@
-import test_tabs { BrowserTab, css, open_tab }
-import ./clerk { notices, stamp, work }
+import json
+import random
+import test_tabs { BrowserTab, css, open_tab, wait }
+import ./clerk { choose, load, notices, saved_year, stamp, work }
+import ./rules/career { Career }
+import ./rules/playing { play }
+import ./rules/season { Season }
+import ./rules/years { Year }
 
 with test_tabs
 
@@ -30,4 +36,80 @@ test "the almanac says that play isn't saved" {
   work(tab, List.filled(7, []))
   tab.click("Read the almanac")
   expect tab.is_visible("0 of 11 harvests gathered") and says_unsaved(tab)
+}
+
+const drawn_years = [Year.gentle, Year.numbered(1742)]
+
+// Takes a drawn step in the page, and the same one in a career that's never saved.
+fn take_step(tab: BrowserTab, edit career: Career, edit rng: random.Rng) {
+  shown = copy career.season
+  match rng.below(6) {
+    0 => {
+      year = drawn_years[rng.below(drawn_years.size)]
+      choose(tab, year)
+      career.apply(:turn_to(year))
+    }
+    1 if shown.is_begun() => {
+      tab.click("Start over")
+      tab.click("Tear them up")
+      career.apply(:tear_up(shown, Season(shown.year())))
+    }
+    2 if not shown.is_over() => {
+      stamp(tab, :frost, "Delay")
+      career.apply(:play(shown, :stamp(:frost, :delay)))
+    }
+    else => {
+      tab.press("g")
+      wait(2s)
+      career.apply(:play(shown, :open_gate))
+    }
+  }
+}
+
+fn is_stored(tab: BrowserTab, career: Career) -> Bool {
+  (tab.stored(:local, "career/desk") else "gentle") == career.season.year().name()
+    and drawn_years.all(year => saved_year(tab, year) == json.encode(career.season_of(year)))
+}
+
+test "the page says that play isn't saved just when a reload would lose some, in any year" {
+  set_time_limit(120s)
+  var rng = random.new(each(0..3)), career = Career(), seen = Set<Bool>()
+  tab = open_tab("/")
+  for _ in 0..40 {
+    if rng.below(3) == 0 { tab.set_storage_full(rng.below(2) == 0) }
+    take_step(tab, edit career, edit rng)
+    if tab.is_visible("Dismiss") { tab.click("Dismiss") }
+    expect says_unsaved(tab) == not is_stored(tab, career)
+    seen.add(says_unsaved(tab))
+  }
+
+  expect seen.size == 2
+}
+
+test "the words are in view, and cover no button or caption, however the gate bar grows" {
+  set_time_limit(120s)
+  (width, height) = each((390, 844), (1366, 768))
+  tab = open_tab("/")
+  tab.resize(width, height)
+  for passed in 0..7 {
+    // With nobody admitted, the bar has every last call as well as a full gate.
+    season = play(:numbered(1742), List.filled(passed, []))
+    tab.set_storage_full(false)
+    load(tab, season)
+    tab.reload()
+    tab.set_storage_full(true)
+    for who in season.all_in(:town)[..season.current.limit()] { stamp(tab, who, "Expel") }
+    expect says_unsaved(tab) and notices(tab).is_empty()
+    words = tab.bounding_box(css(".unsaved"))
+    expect 0.0 <= words.x and words.x + words.width <= F64(width)
+    expect 0.0 <= words.y and words.y + words.height <= F64(height)
+    expect tab.bounding_boxes(css(".masthead button, .gate-bar button, .stamp"))
+      .all(box => not box.overlaps(words))
+    floor = if width == 390 { tab.bounding_box(css(".gate-bar")).y } else { F64(height) }
+    for who in season.year().cast() {
+      clerk.call(tab, who)
+      top = tab.bounding_box(css(".masthead")).y
+      expect tab.bounding_boxes(css(".stamp small")).all(box => box.y + box.height - top <= floor)
+    }
+  }
 }
