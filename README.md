@@ -177,6 +177,9 @@ the harvests' terms, and works from each traveler's stay. Below, the *tried year
   any of those ways. The search isn't proved, but three things that it relies on are: a lost harvest
   stays lost, some harvest needs each traveler in the queue, and the same play gathers the same harvests
   in any two seasons that it treats as one.
+- **Whenever your play isn't saved, the page says so.** The words are in the gate's bar and at the top of the
+  almanac, and go once it's saved. They're checked after each step of drawn play, while storage fills and
+  empties. In 1742 they're measured to cover no button or caption, at 390 by 844 and at 1366 by 768.
 - **Saving.** Drawn saves, with stamps that are refused for each reason, are opened in the page. The
   notice, each year's stamps and the copy of the old text are read back. Those saves have every year under one
   key. Damage under a year's own key, full storage, a second tab and text that isn't a save are only
@@ -197,7 +200,7 @@ the harvests' terms, and works from each traveler's stay. Below, the *tried year
   "career/desk". A save that has every year under "career" still loads, and counts for any year with no key
   of its own. It's written only to mend it.
 - Play that couldn't be saved is tried again with each move. It gives way, with a notice, if another tab
-  saves play in the same year meanwhile.
+  saves play in the same year meanwhile. A turn to another year counts as play that has to be saved.
 - A notice names each year of a save that was cut short, and the week where it reopens. If the refused
   stamps come after a year's last week, it says that they alone are lost. Text that isn't in a save's
   form, such as one with an unknown name, gives a notice and loses all that was under its key, though a tab
@@ -234,6 +237,7 @@ and link.stet the ways to a year, desk/ and almanac/ the two screens, art/ the d
 The page uses Stet's look, data_table, tabs, dialog, toasts, tooltips, shortcuts and icons. It leaves
 out storage's slot, whose one key two tabs would race for, and its records, which load only after the
 first screen is drawn. It leaves out extra/undo, since a season already holds its past weeks and they have to outlast a reload. Letters
-aren't toasts, since they should stay to be read again. The register is a chart, so it isn't a
+aren't toasts, since they should stay to be read again, and nor are the words about unsaved play, which
+mustn't be dismissed. The register is a chart, so it isn't a
 data_table, and nor are the chooser's years, which are buttons. A year's number goes in a plain field and
 not a combobox, since a thousand numbers are nothing to browse.

@@ -24,7 +24,7 @@ test "a season can be played while nothing can be saved" {
   tab = sit_down()
   tab.set_storage_full(true)
   work(tab, [[:sunshine], [:mud]])
-  expect tab.is_visible("Week 3 of 6") and tab.has_text(css("body"), "couldn't be saved")
+  expect tab.is_visible("Week 3 of 6") and tab.has_text(css("main"), "Your play isn’t saved")
   expect tab.texts(css(".in-town .name")) == ["Frost", "Snow", "Long Evenings", "Sunshine", "Mud"]
 }
 

@@ -207,7 +207,7 @@ test "a link's season can be played while nothing can be saved" {
   tab.set_storage_full(true)
   tab.visit(link_to(half_played()))
   work(tab, [[:snow]])
-  expect tab.is_visible("Week 4 of 7") and tab.has_text(css("body"), "couldn't be saved")
+  expect tab.is_visible("Week 4 of 7") and tab.has_text(css("main"), "Your play isn’t saved")
 }
 
 test "a finished season's link opens its almanac, after a question too" {

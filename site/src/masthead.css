@@ -4,4 +4,6 @@ h1 { margin-right: auto; color: var(--gold); font-size: 1.45rem; letter-spacing:
 
 @media (max-width: 560px) {
   h1 { width: 100% }
+  /* The gate's bar gains a line while play isn't saved, so the title gives up its own. */
+  .giving-way { position: absolute; clip-path: inset(50%); width: 1px; height: 1px; overflow: hidden }
 }

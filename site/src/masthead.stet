@@ -5,13 +5,14 @@ import ./game
 import ./link { CopyLinks }
 import ./regulations { Regulations }
 import ./rules/years { Year, old_four }
+import ./save
 
 pub view Masthead() {
   var is_choosing = false
   var shows_help = false
 
   <header class="masthead">
-    <h1>"Customs at Winter’s End"</h1>
+    <h1 class.giving-way={save.is_unsaved and not game.is_reading}>"Customs at Winter’s End"</h1>
     <button class="small" aria-haspopup="dialog" on.click={@is_choosing = true}>
       <Icon name={icons.calendar_days}/>{label(game.year)}
     </button>

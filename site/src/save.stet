@@ -21,13 +21,13 @@ var unsaved_desk: Year? = none
 
 live saved = @ledger.career()
 pub live career = @saved.overlaid(@unsaved_seasons.values(), @unsaved_desk)
+pub live is_unsaved = @unsaved_desk is not none
 
 task open_the_save { tell_of_damage(had_game: false) }
 
 // This takes a Change and not a closure, so that no caller can replace the whole career.
 pub fn change(wanted: Change) {
   catch_up()
-  was_saved = @unsaved_desk is none
   var changed = copy @career
   changed.apply(wanted)
 
@@ -40,7 +40,6 @@ pub fn change(wanted: Change) {
 
   // Only what's read back counts as saved.
   catch_up()
-  if was_saved and @unsaved_desk is not none { warn("Your changes couldn't be saved.") }
 }
 
 // Takes in whatever has been saved since this tab last looked, even while it was asleep.

@@ -136,7 +136,9 @@ test "unsaved play is kept while another tab saves a different year, and is save
   other = open_tab("/")
   choose(other, :wet)
   clerk.work(other, [[:sunshine]])
+  expect tab.is_visible("Week 3 of 7") and tab.count(css(".unsaved")) == 1
   clerk.work(tab, [[]])
+  expect tab.count(css(".unsaved")) == 0
   expect saved_year(tab, :numbered(1742))
     == json.encode(play(:numbered(1742), [[:sunshine], [], []]))
   expect saved_year(tab, :wet) == json.encode(play(:wet, [[:sunshine]]))
@@ -146,9 +148,9 @@ test "unsaved play gives way to what another tab saves in the same year, and a n
   tab = left_unsaved()
   clerk.load(tab, half_played(), is_heard: each(true, false))
   choose(tab, :numbered(1742))
-  expect notices(tab).first()
-    == "Another tab has played The Year 1742, and that replaces what couldn’t be saved here."
-  expect tab.is_visible("1 of 2 crossings")
+  expect notices(tab)
+    == ["Another tab has played The Year 1742, and that replaces what couldn’t be saved here."]
+  expect tab.is_visible("1 of 2 crossings") and tab.count(css(".unsaved")) == 0
   expect saved_year(tab, :numbered(1742)) == json.encode(half_played())
 }
 

@@ -9,6 +9,8 @@
   box-shadow: var(--lifted);
 }
 
+.almanac :global(.unsaved) { margin-bottom: 1rem; padding-block: .5rem }
+
 .title-page { display: grid; grid-template-columns: repeat(auto-fit, minmax(min(19rem, 100%), 1fr)); align-items: center; gap: 1.5rem; outline: 0; text-align: center; scroll-margin-top: 12rem }
 .imprint { color: var(--faded-ink); font-size: .85rem; letter-spacing: .16em; text-transform: uppercase }
 h2 { margin: .4rem 0 1rem; color: var(--red); font-size: clamp(2.2rem, 6vw, 3.4rem); line-height: 1 }

@@ -4,6 +4,7 @@ import ../desk/register { Overlap, Register }
 import ../game
 import ../link { CopyLinks }
 import ../rules/harvests { Harvest, at_stake, gathered }
+import ../unsaved { Unsaved }
 import ../words/chronicle { Quarter }
 import ../words/phrases
 import ./plates { Plate, WheelOfTheYear }
@@ -11,6 +12,7 @@ import ./stamp_log { StampLog }
 
 pub view Almanac() {
   <article class="almanac">
+    <Unsaved/>
     <TitlePage/>
     for quarter in Quarter.all { <Chapter quarter={quarter}/> }
     <section class="chapter">

@@ -3,6 +3,7 @@ import icons { Icon }
 import ../art/figures { Face }
 import ../game
 import ../rules/travelers { Traveler }
+import ../unsaved { Unsaved }
 import ../words/phrases
 import ./counsel { Counsel }
 
@@ -16,6 +17,7 @@ pub view GateBar() {
       <h2>"Week {game.week.number} of {game.year.week_count()}"</h2>
       <Crossings/>
     }
+    <Unsaved/>
     <div class="levers">
       if not game.season.is_over() {
         <button on.click={@is_asking = true}>"Ask the dancers"</button>
