@@ -1,5 +1,5 @@
 import json
-import test_tabs { BrowserTab, css, open_tab, wait }
+import test_tabs { BrowserTab, css, open_blank_tab, open_tab, wait }
 import ./clerk {
   choose, load, notices, on_desk, open_chooser, save_of, saved_year, sit_down, stamp, storage_of,
   work,
@@ -114,6 +114,8 @@ test "a link whose year or stamps can't be read gives a notice, and changes noth
     ("/?year=1742&stamps=", unreadable_stamps),
     ("/?year=1742&stamps=%C3%A9%C3%A9%C3%A9a", unreadable_stamps),
     (sound[..sound.size - 5], unreadable_stamps),
+    ("/?year=1742&stam", unreadable_stamps),
+    ("/?year=1742&amp;stamps=hfGZpgZm1762", unreadable_stamps),
     (sound.replace("1742", "1800"), unreadable_stamps),
     (sound.replace("1742", "2000"), no_such_year),
     (sound.replace("1742", "wet"), no_such_year),
@@ -127,6 +129,46 @@ test "a link whose year or stamps can't be read gives a notice, and changes noth
   tab.visit(link)
   expect notices(tab) == [notice] and not tab.is_visible(question)
   expect on_desk(tab) == "Year 3 of 4" and storage_of(tab) == saved
+}
+
+// The two seasons in which a missing letter once left the check digits right.
+fn unlucky_seasons() -> List<Season> {
+  var in_1861 =
+    playing.muddle_through(:numbered(1861), [[], [(:snow, :delay)], [], [(:bees, :delay)]])
+  in_1861.stamp(:snow, :delay)
+  in_1587 = playing.muddle_through(:numbered(1587), [
+    [(:lambs, :admit), (:mud, :expel)],
+    [(:seedlings, :admit), (:bees, :delay)],
+    [(:bees, :delay)],
+    [],
+  ])
+  [in_1587, in_1861]
+}
+
+test "a copied link with any one character of its stamps left out gives a notice" {
+  set_time_limit(120s)
+  season = each(unlucky_seasons())
+  tab = sit_down()
+  load(tab, season)
+  link = copy_with_stamps(tab)
+  friend = open_blank_tab(browser: "friend")
+  for at in "/?year=1000&stamps=".size..link.size {
+    friend.visit(link[..at] + link[at + 1..])
+    expect notices(friend) == [unreadable_stamps]
+    expect on_desk(friend) == "Year 1 of 4" and storage_of(friend).is_empty()
+  }
+
+  friend.visit(link)
+  expect friend.has_text(css(".gate-bar h2"), "Week 5 of") and notices(friend).is_empty()
+  expect saved_year(friend, season.year()) == json.encode(season)
+}
+
+test "links that were sent before their letters were counted open as they did" {
+  tab = open_tab("/?year=1587&stamps=jsZhLZLZZ7765")
+  expect saved_year(tab, :numbered(1587)) == json.encode(unlucky_seasons()[0])
+  expect tab.texts(css(".in-town .name")).has("Seedlings") and notices(tab).is_empty()
+  tab.visit("/?year=1742&stamps=hfGZpgZmnZsijZqkZotlZZ2377")
+  expect tab.texts(css(".score")) == ["11 of 11 harvests gathered"]
 }
 
 fn half_played_and(change: fn(edit Season) fails Refusal) -> Season {
