@@ -131,6 +131,35 @@ test "a link whose year or stamps can't be read gives a notice, and changes noth
   expect on_desk(tab) == "Year 3 of 4" and storage_of(tab) == saved
 }
 
+test "a link that's cut anywhere from the word stamps on gives a notice, with & or with &amp;" {
+  set_time_limit(120s)
+  joint = each("&", "&amp;", "&amp%3B", "&amp;amp;", "&from=mail&")
+  rest = "stamps={write_stamps(play(:numbered(1742), [[]]))}"
+  tab = open_blank_tab()
+  for size in 1..=rest.size {
+    if size == rest.size and joint.ends_with("&") { continue }
+    tab.visit("/?year=1742{joint}{rest[..size]}")
+    expect notices(tab) == [unreadable_stamps]
+    expect on_desk(tab) == "Year 1 of 4" and storage_of(tab).is_empty()
+  }
+}
+
+test "other extras in the address are ignored" {
+  tab = open_blank_tab()
+  for extra in [
+    "&from=mail", "&", "&amp;from=mail", "&s=1", "&stam&from=mail", "&stampsy", "#stam",
+  ] {
+    tab.visit("/?year=1742{extra}")
+    expect tab.is_visible("Week 1 of 7") and notices(tab).is_empty()
+    choose(tab, :wet)
+  }
+
+  tab.visit("/?from=mail&s")
+  expect on_desk(tab) == "Year 3 of 4" and notices(tab).is_empty()
+  tab.visit("{link_to(half_played())}&s")
+  expect tab.is_visible("Week 3 of 7") and notices(tab).is_empty()
+}
+
 // The two seasons in which a missing letter once left the check digits right.
 fn unlucky_seasons() -> List<Season> {
   var in_1861 =

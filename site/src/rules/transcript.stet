@@ -182,6 +182,15 @@ pub proof fn link_brings_what_was_copied(copied: Season) {
   }
 }
 
+// Whatever the season, its stamps can't be read in any year once a character has been left out.
+pub proof fn missing_character_is_refused(copied: Season, at: Int, year: Year, damaged: Str) {
+  claim if write_stamps(copied) returns text {
+    if 0 <= at < text.size and damaged.bytes == text.bytes[..at] + text.bytes[at + 1..] {
+      if read_stamps(year, damaged) returns brought { brought is none }
+    }
+  }
+}
+
 // No stamp's letter is the gate's, so splitting at the gates gives the weeks back.
 proof fn weeks_come_apart(past: [Week], rest: [u8]) {
   spec parts = (spelled_past(past) + rest).parts(gate_letter)
