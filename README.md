@@ -54,6 +54,10 @@ weeks are left. The dancers do see a dead end before that.
 If two tabs change the same year in the same instant, either may win, since a browser has no lock on its
 storage. Writing a rescued year over its damaged text counts as a change to it.
 
+Older links, which have no N and no count before their last four digits, open as they always did. They have
+only their check digits, which miss about one dropped letter in ten thousand, and such a link then brings
+a different season with no notice.
+
 A tab that's still running a version of the page from before each year had its own key doesn't see newer
 play. What's played in it counts only in years that the newer page has never saved.
 
@@ -124,8 +128,9 @@ The claims hold in every year, for any stamps in any order. Most are in site/src
   letters are read back as the same week, with everyone in the same place and each week's stamps in their
   order. It's also proved that the rules put that season on the desk unaltered, unless it would replace
   stamps of yours and you haven't said yes. Putting the year and the letters into the address, taking them
-  out again and opening the almanac are only tested. It isn't proved that a damaged link is refused. Its
-  check digits are compared on every reading, and they miss about one dropped letter in ten thousand.
+  out again and opening the almanac are only tested. All of this holds for older links too.
+- **A link that has lost a character of its stamps is refused.** For links that are copied now, that's
+  proved for every season, whichever character it is. The notice, and other slips, are only tested.
 - **A link with stamps can be pasted into a message.** It's proved that the part after the question mark has
   at most 250 characters and no space, and ends in a digit.
 - **Copying a link changes nothing.** It's proved that neither button writes the save. That the screen
@@ -157,7 +162,7 @@ the harvests' terms, and works from each traveler's stay. Below, the *tried year
 - **Typed numbers and links** are sampled, with a browser that copies and one that won't. So is that a
   link which carries on from your own stamps doesn't ask. On two seasons' stamps, every cut, missing character,
   swap of neighbors and change of one character to another that links use is refused. A third season's
-  are refused in every year but their own.
+  are refused in every year but their own. Each is tried as it's copied now, and as an older link.
 - **Speed** is measured by hand, in Chromium. With all thousand years begun, opening one and stamping
   each took under 0.1 s, and loading the page 0.4 s. The dancers took 0.3 s in the year that's most work.
 - **The almanac.** Drawn seasons are read back until every harvest of each tried year has been seen
@@ -211,10 +216,13 @@ the harvests' terms, and works from each traveler's stay. Below, the *tried year
 - A year is begun once it has a past week or a stamp, so one that you only look at, or start over, can be
   drawn again.
 - A year's number is exactly four digits, so "01742" and "+1742" are refused. The old four have no links.
-- A link with stamps looks like `?year=1742&stamps=hfGZpgZm1762`. Each stamp is a letter, a Z opens the
-  gate, and the last four are check digits, so that a link which is cut short or mistyped gives a notice
-  and not some other season. One that's cut off before "stamps" is a plain link to its year. The letters are
-  in site/src/rules/transcript.stet, and must never change.
+- A link with stamps looks like `?year=1742&stamps=hfGZpgZmN0081762`. Each stamp is a letter, and a Z opens
+  the gate. Then come an N, three digits that count the letters, and four check digits, so that a link which
+  is cut short or mistyped gives a notice and not some other season. The letters are in
+  site/src/rules/transcript.stet, and must never change.
+- A link that ends partway through the word "stamps", even at its first letter, or has `&amp;` before that
+  word, gives the same notice. One that's cut off before the word is a plain link to its year, and other
+  extras in the address are ignored.
 - A link carries on from your season if it has your past weeks exactly, and your stamps on the desk begin
   that week's. After a no, a yes that's refused, or a reload while the question is up, the link has to be
   opened again.

@@ -26,7 +26,8 @@ pub BrowserCopier is Copier {
 
 task follow_the_link {
   (name, stamps) = (router.query("year"), router.query("stamps"))
-  if name is none and stamps is none { return }
+  is_broken = stamps is none and has_broken_stamps(router.url)
+  if name is none and stamps is none and not is_broken { return }
 
   // Left in the address, the link would bring its year back at every reload.
   router.replace("/")
@@ -35,13 +36,25 @@ task follow_the_link {
     return
   }
 
-  if stamps is not some(text) {
+  if stamps is none and not is_broken {
     game.turn_to(year)
-  } else if read_stamps(year, text) is some(season) {
+  } else if stamps is some(text) and read_stamps(year, text) is some(season) {
     game.bring(season)
   } else {
     warn("That link’s stamps couldn’t be read, so nothing has changed. It may have been cut short.")
   }
+}
+
+// Whether a year's link ends partway through the word "stamps", or has "&amp;" before that word.
+fn has_broken_stamps(address: Str) -> Bool {
+  query = address.cut('#').0.cut('?').1 else return false
+  var plain = query.replace("%3B", ";")
+  while plain.contains("&amp;") { plain = plain.replace("&amp;", "&") }
+
+  parts = plain.split('&').list()
+  last = parts[parts.size - 1]
+  parts.any(part => part.cut('=').0 == "stamps")
+    or (not last.is_empty() and "stamps".starts_with(last) and plain.contains("year="))
 }
 
 pub view CopyLinks(season: Season, is_small: Bool = false) {

@@ -318,7 +318,7 @@ test "a year is begun in one browser, played on in a second and shown off in a t
   stamp(laptop, :frost, "Expel")
   shown = laptop.texts(css("main"))
   link = copy_with_stamps(laptop)
-  expect link == "/?year=1742&stamps=hfGZpgZm1762" and laptop.texts(css("main")) == shown
+  expect link == "/?year=1742&stamps=hfGZpgZmN0081762" and laptop.texts(css("main")) == shown
   expect notices(laptop) == ["A link to The Year 1742 has been copied, with your stamps."]
 
   phone = open_tab(link, browser: "phone")

@@ -1,13 +1,18 @@
-// A season's stamps as letters and digits, for a link to carry. Each stamp is a letter, a Z stands
-// for opening the gate, and four check digits come last. Links that have been sent rely on all of
-// this, and on the order of the travelers, so none of it may change.
+// A season's stamps as letters and digits, for a link to carry. Each stamp is a letter, and a Z
+// stands for opening the gate. After the letters come an N, their count in three digits, and four
+// check digits. Older links have no N and no count. Links that have been sent rely on all of this,
+// and on the order of the travelers, so none of it may change.
 import ./season { Season, StampBook }
 import ./travelers { Stamp, Traveler }
 import ./week { Week }
 import ./years { Year }
 
 const gate_letter: u8 = 'Z'
+const count_letter: u8 = 'N'
 const digit_count = 4
+
+// The N, the count and the check digits.
+const ending_size = 8
 
 // The largest prime of four digits.
 const check_prime = 9973
@@ -92,13 +97,57 @@ fn check_digits(year: Year, letters: [u8]) -> Text {
   check.zero_pad(digit_count)
 }
 
+// Check digits miss a dropped letter now and then, but a count never does. The N keeps a link
+// that's damaged from passing for an older one.
+fn count_mark(count: Size) -> Text {
+  require count < 1000
+  claim result.size == ending_size - digit_count and result[0] == count_letter
+  claim every i in 1..result.size { '0' <= result[i] <= '9' }
+  claim count == 100 * (result[1] - '0') + 10 * (result[2] - '0') + (result[3] - '0')
+
+  var mark = ""
+  mark.push(count_letter)
+  mark.push('0' + u8(count / 100))
+  mark.push('0' + u8(count / 10 % 10))
+  mark.push('0' + u8(count % 10))
+  mark
+}
+
 pub fn write_stamps(season: Season) -> Text {
-  claim result.bytes == spelled(season) + check_digits(season.year(), season_letters(season)).bytes
-  claim digit_count <= result.size <= 120 and result[result.size - 1].is_digit()
+  claim result.bytes
+    == spelled(season)
+      + count_mark(season_letters(season).size).bytes
+      + check_digits(season.year(), season_letters(season)).bytes
+  claim ending_size <= result.size <= 124 and result[result.size - 1].is_digit()
   claim not result.bytes.has(' ')
+  claim has_true_count(result.bytes)
+
+  letters = season_letters(season)
+  (letters.utf8() else panic("they're all ASCII"))
+    + count_mark(letters.size)
+    + check_digits(season.year(), letters)
+}
+
+// The stamps as older links have them.
+fn write_uncounted(season: Season) -> Text {
+  claim result.bytes == spelled(season) + check_digits(season.year(), season_letters(season)).bytes
+  claim has_no_count(result.bytes)
 
   letters = season_letters(season)
   (letters.utf8() else panic("they're all ASCII")) + check_digits(season.year(), letters)
+}
+
+// These two are the shapes that a link's stamps can have, for the proofs.
+spec fn has_true_count(text: [u8]) -> Bool {
+  mark = text.size - ending_size
+  mark >= 0
+    and text[mark] == count_letter
+    and (every i in mark + 1..text.size { '0' <= text[i] <= '9' })
+    and mark == 100 * (text[mark + 1] - '0') + 10 * (text[mark + 2] - '0') + (text[mark + 3] - '0')
+}
+
+spec fn has_no_count(text: [u8]) -> Bool {
+  every i in 0..text.size - digit_count { is_stamp_letter(text[i]) or text[i] == gate_letter }
 }
 
 // What follows the question mark in a link.
@@ -111,13 +160,20 @@ pub fn query_with_stamps(season: Season) -> Text {
 
 // Gives the season that's written as this very text, and never a part of one.
 pub fn read_stamps(year: Year, text: Str) -> Season? {
-  claim if result is some(season) { season.year() == year and write_stamps(season) == text }
+  claim if result is some(season) {
+    season.year() == year and (write_stamps(season) == text or write_uncounted(season) == text)
+  }
+
+  claim result is none or has_true_count(text.bytes) or has_no_count(text.bytes)
 
   if text.size < digit_count { return none }
-  (season, _) = read_book(year, text.bytes[..text.size - digit_count]).replay()
+  is_counted = text.size >= ending_size and text[text.size - ending_size] == count_letter
+  letters = text.bytes[..text.size - if is_counted { ending_size } else { digit_count }]
+  (season, _) = read_book(year, letters).replay()
 
-  // This refuses a stray letter, a stamp that breaks a rule, and the wrong check digits.
-  if write_stamps(season) == text { season } else { none }
+  // This refuses a stray letter, a stamp that breaks a rule, and the wrong count or check digits.
+  written = if is_counted { write_stamps(season) } else { write_uncounted(season) }
+  if written == text { season } else { none }
 }
 
 fn read_book(year: Year, letters: [u8]) -> StampBook {
@@ -160,25 +216,24 @@ spec fn is_read_from(stamps: Map<Traveler, Stamp>, letters: [u8]) -> Bool {
 }
 
 // Every season can be read back, and comes with just the stamps that it had, in their order.
-pub proof fn link_brings_what_was_copied(copied: Season) {
-  claim if write_stamps(copied) returns text {
-    if read_stamps(copied.year(), text) returns brought {
-      brought is some(found) and found.is_copy_of(copied)
-    }
+// That holds for older links too.
+pub proof fn link_brings_what_was_copied(copied: Season, text: Str) {
+  require text == write_stamps(copied) or text == write_uncounted(copied)
+  claim if read_stamps(copied.year(), text) returns brought {
+    brought is some(found) and found.is_copy_of(copied)
   }
 
-  if write_stamps(copied) returns text {
-    if read_stamps(copied.year(), text) returns _ {
-      spec letters = text.bytes[..text.size - digit_count]
-      prove letters == spelled(copied)
-      weeks_come_apart(copied.past, spelled_week(copied.current))
-      spec book = read_book(copied.year(), letters)
-      prove book.records(copied)
-      season.replay_is_exact(book, copied)
-      spec played = book.replay().0
-      copies_are_spelled_alike(played.past, copied.past)
-      prove spelled(played) == spelled(copied)
-    }
+  if read_stamps(copied.year(), text) returns _ {
+    spec is_counted = text.size >= ending_size and text[text.size - ending_size] == count_letter
+    spec letters = text.bytes[..text.size - if is_counted { ending_size } else { digit_count }]
+    prove letters == spelled(copied)
+    weeks_come_apart(copied.past, spelled_week(copied.current))
+    spec book = read_book(copied.year(), letters)
+    prove book.records(copied)
+    season.replay_is_exact(book, copied)
+    spec played = book.replay().0
+    copies_are_spelled_alike(played.past, copied.past)
+    prove spelled(played) == spelled(copied)
   }
 }
 
@@ -189,6 +244,19 @@ pub proof fn missing_character_is_refused(copied: Season, at: Int, year: Year, d
       if read_stamps(year, damaged) returns brought { brought is none }
     }
   }
+
+  if write_stamps(copied) returns text {
+    if 0 <= at < text.size and damaged.bytes == text.bytes[..at] + text.bytes[at + 1..] {
+      shorter_has_neither_shape(text.bytes, at, damaged.bytes)
+    }
+  }
+}
+
+proof fn shorter_has_neither_shape(text: [u8], at: Int, shorter: [u8]) {
+  require has_true_count(text) and 0 <= at < text.size and shorter == text[..at] + text[at + 1..]
+  claim not has_true_count(shorter) and not has_no_count(shorter)
+
+  prove '0' <= shorter[shorter.size - digit_count - 1] <= '9'
 }
 
 // No stamp's letter is the gate's, so splitting at the gates gives the weeks back.
