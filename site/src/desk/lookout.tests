@@ -1,5 +1,6 @@
-import test_tabs { css }
-import ../clerk { sit_down, work }
+import test_tabs { BoundingBox, BrowserTab, css, open_tab }
+import ../clerk { load, sit_down, work }
+import ../rules/playing { play }
 
 with test_tabs
 
@@ -24,4 +25,33 @@ test "clicking a traveler calls them to the desk" {
   tab = sit_down()
   tab.click(css(".name", text: "Blossom"))
   expect tab.texts(css(".passport h2")) == ["Blossom"]
+}
+
+// Whether each name has at least half a line's height of clear space to either side.
+fn are_names_apart(tab: BrowserTab) -> Bool {
+  boxes = tab.bounding_boxes(css(".name"))
+  boxes.all(box => {
+    margin = box.height / 2.0
+    around = BoundingBox { ..box, x: box.x - margin, width: box.width + 2.0 * margin }
+    boxes.count(other => other.overlaps(around)) == 1
+  })
+}
+
+test "no two names touch with seven in town, or with all twelve" {
+  set_time_limit(120s)
+  (width, height) = each((1366, 768), (390, 844))
+  tab = open_tab("/?year=1742&stamps=hfGZpgZm1762")
+  tab.resize(width, height)
+  tab.set_reduced_motion(true)
+  expect tab.count(css(".in-town")) == 7 and are_names_apart(tab)
+  everyone: List<List<Traveler>> = [
+    [:sunshine, :seedlings],
+    [:mud],
+    [],
+    [:rain, :lambs],
+    [:blossom],
+    [:bees],
+  ]
+  load(tab, play(:numbered(1742), everyone))
+  expect tab.count(css(".in-town")) == 12 and are_names_apart(tab)
 }
