@@ -5,7 +5,7 @@ import ../art/figures { Figure }
 import ../art/village { Gate, Village }
 import ../game
 import ../rules/season { Season }
-import ../rules/travelers { Traveler }
+import ../rules/travelers { Place, Traveler }
 import ../words/phrases
 
 // With more than this many in town, every other one takes a step back.
@@ -44,7 +44,7 @@ view Panorama() {
 
 view Bystander(who: Traveler) {
   live place = game.season.place(who)
-  live spot = spot_for(game.season, who)
+  live spot = spot_for(who, @place, game.season.all_in(@place))
 
   <g
     role="presentation"
@@ -71,9 +71,7 @@ view Tag(words: Str) {
   <text y="-2">{words}</text>
 }
 
-fn spot_for(season: Season, who: Traveler) -> Spot {
-  place = season.place(who)
-  crowd = season.all_in(place)
+fn spot_for(who: Traveler, place: Place, crowd: [Traveler]) -> Spot {
   position = crowd.count(other => Int(other) < Int(who))
   match place {
     :queue => Spot { x: 712 + position * min(92, 520 / max(crowd.size, 1)), y: 224, scale: 0.84 }

@@ -55,3 +55,42 @@ test "no two names touch with seven in town, or with all twelve" {
   load(tab, play(:numbered(1742), everyone))
   expect tab.count(css(".in-town")) == 12 and are_names_apart(tab)
 }
+
+// Each name's box as it's drawn at full size, in the street's own units and with its outline. It's
+// made a fifth wider, since other devices have wider type.
+fn name_sizes() -> List<(F64, F64)> {
+  tab = open_tab("/?year=1742")
+  tab.set_reduced_motion(true)
+  season = Season(:numbered(1742))
+  pixels = tab.bounding_box(css(".lookout")).width / 1200.0
+  Traveler.all.map(who => {
+    box = tab.bounding_box(css(".name", text: who.title))
+    zoom = pixels * spot_for(who, season.place(who), season.all_in(season.place(who))).scale
+    (box.width / zoom * 1.2 + 4.0, box.height / zoom + 4.0)
+  })
+}
+
+test "no two names touch in any crowd, in town or in the queue" {
+  set_time_limit(120s)
+  sizes = name_sizes()
+  var touching = List<Text>()
+  for choice in 0..(1 << Traveler.all.size) {
+    chosen = Traveler.all.filter(who => (choice >> Int(who)) & 1 == 1)
+    others = Traveler.all.filter(who => not chosen.has(who) and not who.follows_winter)
+    var boxes = List<BoundingBox>()
+    for (place, crowd) in [(Place.town, chosen), (Place.queue, others)] {
+      for who in crowd {
+        spot = spot_for(who, place, crowd)
+        (width, height) = (sizes[Int(who)].0 * spot.scale, sizes[Int(who)].1 * spot.scale)
+        box = BoundingBox { x: F64(spot.x) - width / 2.0, y: F64(spot.y), width, height }
+        if boxes.any(other => other.overlaps(box)) {
+          touching.push("{who.name} among {phrases.names(crowd)}")
+        }
+
+        boxes.push(box)
+      }
+    }
+  }
+
+  expect touching == []
+}
