@@ -175,6 +175,9 @@ the harvests' terms, and works from each traveler's stay. Below, the *tried year
   those years. At 390 by 844 the captions are measured in 1742 alone, and the chooser's field and draws
   with no year begun and with twenty. The travelers' tabs are measured to be all one size, for each size
   of cast.
+- **No two names in the street touch.** The names are measured in Chromium, made a fifth wider for other
+  devices' type, and laid out for every crowd in town and every queue. Two crowds are measured as they're
+  drawn. That's once everyone stands still, since people pass each other as they cross.
 - **The dancers' advice.** A plain search lists every way to win each tried year. The dancers' search
   agrees with it on every choice of crossers, at every point along those ways. "It went wrong in week N"
   is compared with it on drawn seasons, and so is doing just what they say in that week. On drawn
@@ -233,6 +236,7 @@ the harvests' terms, and works from each traveler's stay. Below, the *tried year
   without Snow or North Wind, the list of harvests, the reasons in letters and the almanac name no
   chaperone. The pleas and references are the same in every year.
 - If an edited save has two copies of a year, only the first counts.
+- Those in town stand in two rows if there are more than seven, or if their names wouldn't fit in one.
 - Everyone crosses at once, so two who pass in the gateway don't meet.
 - Only the season's weeks count. Those who are left in town get a line in the almanac, but change no
   harvest afterward.

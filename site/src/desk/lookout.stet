@@ -11,6 +11,9 @@ import ../words/phrases
 // With more than this many in town, every other one takes a step back.
 const roomy_crowd = 7
 
+// The room that a letter of a name needs in a single row, with some to spare for wide type.
+const letter_room = 8
+
 // Below this many pixels, the names would be too small to read.
 const narrowest_view = 860
 
@@ -78,14 +81,24 @@ fn spot_for(who: Traveler, place: Place, crowd: [Traveler]) -> Spot {
     :gone => Spot { x: 1180 - position * min(30, 190 / max(crowd.size, 1)), y: 88, scale: 0.36 }
     :town => {
       gap = min(104, 505 / max(crowd.size, 1))
-      is_behind = crowd.size > roomy_crowd and position % 2 == 1
+      has_two_rows = crowd.size > roomy_crowd or not do_names_fit(crowd, gap)
+      is_behind = has_two_rows and position % 2 == 1
       Spot {
         x: 492 - (crowd.size - 1 - position) * gap,
         y: if is_behind { 178 } else { 224 },
-        scale: if crowd.size > roomy_crowd { 0.7 } else { 0.84 },
+        scale: if has_two_rows { 0.7 } else { 0.84 },
       }
     }
   }
+}
+
+// Whether neighbors who stand this far apart have room for half of each one's name between them.
+fn do_names_fit(crowd: [Traveler], gap: Int) -> Bool {
+  for i in 1..crowd.size {
+    if (crowd[i - 1].title.size + crowd[i].title.size) * letter_room >= 2 * gap { return false }
+  }
+
+  true
 }
 
 fn was_crossed(season: Season) -> Bool {
