@@ -170,6 +170,21 @@ test "play in a different year stops no yes, and is kept" {
   expect saved_year(tab, :wet) == `{"year":"wet","past":[],"current":[["sunshine","admit"]]}`
 }
 
+test "a question stays up while another tab turns to a different year, wherever it was asked" {
+  (link, presses, heading) = each(
+    (winning_link, ["Redo from week 2"].list(), "Week 2 of 7"),
+    (winning_link, ["Start over"].list(), "Week 1 of 7"),
+    (week_3_link, ["Back a week"].list(), "Week 2 of 7"),
+    (two_delays_link, ["Ask the dancers", "Go back to week 1"].list(), "Week 1 of 7"),
+  )
+  tab = open_tab(link)
+  for press in presses { tab.click(press) }
+  _ = open_tab("/?year=1066")
+  wait(1s)
+  tab.click("Tear them up")
+  expect tab.is_visible(heading) and notices(tab).is_empty()
+}
+
 test "taking back a year's only stamp leaves a year that has been won" {
   tab = sit_down()
   work(tab, perfect_plan(:gentle))
