@@ -61,6 +61,16 @@ a different season with no notice.
 A tab that's still running a version of the page from before each year had its own key doesn't see newer
 play. What's played in it counts only in years that the newer page has never saved.
 
+These are meant to stay as they are:
+
+- A link replaces weeks that passed unstamped without asking.
+- An unknown name makes a save unreadable. That costs every year in a save that has them under one key, and
+  otherwise the year under whose key it is.
+- A villager's warning takes the place of that week's thanks.
+- A held G goes on opening the gate.
+- With forced colors, the register and the almanac's charts lose their marks.
+- The dancers may be slower on a phone.
+
 ## The rules, and what's proved
 
 The claims hold in every year, for any stamps in any order. Most are in site/src/rules.
@@ -99,24 +109,24 @@ The claims hold in every year, for any stamps in any order. Most are in site/src
   stamps, and that no move drops a past week's stamps. The page starts over, or goes back past later
   stamps, only after a yes to a question. Without a yes, a link leaves each stamp that its year already
   had, in the same week.
-- **A yes tears up only the stamps that you were asked about.** It's proved that a yes goes ahead just when
-  its year is the season that was asked about, to the order of its stamps, and otherwise changes nothing.
-  So play in a different year doesn't stop it. It's tested, for starting over, going back and links, that
-  this is the season which the tab had when it asked. So is that a refused yes gives a notice, and that
-  the tab catches up.
+- **A yes tears up only the stamps that you were asked about.** It's proved that the rules carry out a yes just
+  when its year is still the season that was asked about, down to the order of its stamps, and otherwise
+  change nothing. The rest is tested, for starting over, going back and links: that this is the season
+  which the tab had when it asked, that play in a different year doesn't stop a yes, and that a refused
+  one gives a notice and the tab catches up.
 - **Nothing that you do in one year changes another year's stamps.** It's proved that only `save.change`
   writes the save, and that each change it can be handed leaves every year but one as it was. Each year
   is saved under a key of its own, so this holds for tabs that act in the same instant too. That's tested,
   for each button and link that writes the save.
 - **A move changes only the season that you were looking at.** That's proved of giving a stamp, taking one
-  back, opening the gate and going back. In a tab that has missed what another one played, these change
+  back, opening the gate and going back with no question. In a tab that has missed what another one played, these change
   nothing, and it's tested that the tab then catches up.
 - **A damaged save loses only what it must.** A save holds only stamps, which are played again through
   the rules, so no season that's loaded can break one. It's proved that a rescue keeps each year's
   weeks as they were written, up to the first whose stamps break a rule, and reopens that week with no
-  stamps. The same year stays on the desk, and a year is listed as cut short just when it has lost a
-  stamp. Reading the text, and turning that list into a notice, are only tested. If a key's text can't
-  be read, as when it has an unknown name, no year is rescued from it.
+  stamps. For a save that has every year under one key, it's also proved that the same year stays on the
+  desk, and that a year is listed as cut short just when it has lost a stamp. Reading the text, and the
+  notice, are only tested. If a key's text can't be read, no year is rescued from it.
 - **A numbered year keeps within the annals' bounds.** Each year is checked as the page is built, for too
   few travelers or harvests, a traveler whom no harvest needs, and a season, a limit or a visa that's out
   of bounds. It's proved that no year can skip that check. That the check itself is right is only tested.
@@ -163,8 +173,8 @@ the harvests' terms, and works from each traveler's stay. Below, the *tried year
   link which carries on from your own stamps doesn't ask. On two seasons' stamps, every cut, missing character,
   swap of neighbors and change of one character to another that links use is refused. A third season's
   are refused in every year but their own. Each is tried as it's copied now, and as an older link.
-- **Speed** is measured by hand, in Chromium. With all thousand years begun, opening one and stamping
-  each took under 0.1 s, and loading the page 0.4 s. The dancers took 0.3 s in the year that's most work.
+- **Speed** is measured by hand, in Chromium. With all thousand years begun, stamping took under 0.1 s,
+  opening one 0.2 s, and loading the page 0.5 s. The dancers took 0.3 s in the year that's most work.
 - **The almanac.** Drawn seasons are read back until every harvest of each tried year has been seen
   gathered, missed and, where it can be, spoiled. Each time the score, pair, blame and weeks are
   checked, in the words and in the chart. Its stories and pictures are only sampled. The order of a
