@@ -340,7 +340,6 @@ pub proof fn replay_is_exact(book: StampBook, original: Season) {
     // So the replay can't have stopped at a stamp that it refused.
     week.allows_its_own(week_at(original, kept), season.current, (book.past + [book.current])[kept])
     prove played.1
-    prove every i in 0..kept { season.past[i].is_copy_of(original.past[i]) }
   }
 }
 

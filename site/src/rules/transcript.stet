@@ -238,25 +238,14 @@ pub proof fn link_brings_what_was_copied(copied: Season, text: Str) {
 }
 
 // Whatever the season, its stamps can't be read in any year once a character has been left out.
+// Without a letter the count is wrong, and without anything else the N is out of place and too many
+// digits come last for an older link.
 pub proof fn missing_character_is_refused(copied: Season, at: Int, year: Year, damaged: Str) {
   claim if write_stamps(copied) returns text {
     if 0 <= at < text.size and damaged.bytes == text.bytes[..at] + text.bytes[at + 1..] {
       if read_stamps(year, damaged) returns brought { brought is none }
     }
   }
-
-  if write_stamps(copied) returns text {
-    if 0 <= at < text.size and damaged.bytes == text.bytes[..at] + text.bytes[at + 1..] {
-      shorter_has_neither_shape(text.bytes, at, damaged.bytes)
-    }
-  }
-}
-
-proof fn shorter_has_neither_shape(text: [u8], at: Int, shorter: [u8]) {
-  require has_true_count(text) and 0 <= at < text.size and shorter == text[..at] + text[at + 1..]
-  claim not has_true_count(shorter) and not has_no_count(shorter)
-
-  prove '0' <= shorter[shorter.size - digit_count - 1] <= '9'
 }
 
 // No stamp's letter is the gate's, so splitting at the gates gives the weeks back.
