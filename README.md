@@ -109,11 +109,11 @@ The claims hold in every year, for any stamps in any order. Most are in site/src
   stamps, and that no move drops a past week's stamps. The page starts over, or goes back past later
   stamps, only after a yes to a question. Without a yes, a link leaves each stamp that its year already
   had, in the same week.
-- **A yes tears up only the stamps that you were asked about.** It's proved that the rules carry out a yes just
-  when its year is still the season that was asked about, down to the order of its stamps, and otherwise
-  change nothing. The rest is tested, for starting over, going back and links: that this is the season
-  which the tab had when it asked, that play in a different year doesn't stop a yes, and that a refused
-  one gives a notice and the tab catches up.
+- **A yes tears up only the stamps that you were asked about.** It's proved that the rules carry out a yes
+  just when its year is still the season that was asked about, down to the order of its stamps, and
+  otherwise change nothing. The rest is tested, for starting over, going back and links: that this is the
+  season which the tab had when it asked, that play in a different year doesn't stop a yes, and that a
+  refused one gives a notice and the tab catches up.
 - **Nothing that you do in one year changes another year's stamps.** It's proved that only `save.change`
   writes the save, and that each change it can be handed leaves every year but one as it was. Each year
   is saved under a key of its own, so this holds for tabs that act in the same instant too. That's tested,
@@ -199,11 +199,11 @@ the harvests' terms, and works from each traveler's stay. Below, the *tried year
   almanac, and go once it's saved. They're checked after each step of drawn play, while storage fills and
   empties. In 1742 they're measured to cover no button or caption, at 390 by 844 and at 1366 by 768.
 - **Saving.** Drawn saves, with stamps that are refused for each reason, are opened in the page. The
-  notice, each year's stamps and the copy of the old text are read back. Those saves have every year under one
-  key. Damage under a year's own key, full storage, a second tab and text that isn't a save are only
+  notice, each year's stamps and the copy of the old text are read back. Those saves have every year under
+  one key. Damage under a year's own key, full storage, a second tab and text that isn't a save are only
   sampled. The tests stage two tabs' writes in one instant, and real tabs were raced by hand, in Chromium.
-  The buttons and keys are pressed in the Wet Year, and the
-  annals' own in 1742, with four other years won, and their stamps are read back after each press.
+  The buttons and keys are pressed in the Wet Year, and the annals' own in 1742, with four other years
+  won, and their stamps are read back after each press.
 
 ## Where the brief was silent
 
@@ -221,9 +221,9 @@ the harvests' terms, and works from each traveler's stay. Below, the *tried year
   saves play in the same year meanwhile. A turn to another year counts as play that has to be saved.
 - A notice names each year of a save that was cut short, and the week where it reopens. If the refused
   stamps come after a year's last week, it says that they alone are lost. Text that isn't in a save's
-  form, such as one with an unknown name, gives a notice and loses all that was under its key, though a tab
-  that already has a game open keeps that one. A notice stays until it's dismissed, and a reload brings it back
-  only until your next move is saved.
+  form, such as one with an unknown name, gives a notice and loses all that was under its key, though a
+  tab that already has a game open keeps that one. A notice stays until it's dismissed, and a reload
+  brings it back only until your next move is saved.
 - Before a damaged save is written over, its text is copied to the key "career.unread", or
   "career.unread.2" and so on for later ones. If there's no room for the copy, nothing is saved.
 - A year is begun once it has a past week or a stamp, so one that you only look at, or start over, can be
@@ -254,12 +254,13 @@ the harvests' terms, and works from each traveler's stay. Below, the *tried year
 ## The code
 
 In site/src, rules/ has the rules, game.stet the state, save.stet and ledger.stet the saving, chooser.stet
-and link.stet the ways to a year, desk/ and almanac/ the two screens, art/ the drawings and words/ the writing.
+and link.stet the ways to a year, desk/ and almanac/ the two screens, art/ the drawings and words/ the
+writing.
 
-The page uses Stet's look, data_table, tabs, dialog, toasts, tooltips, shortcuts and icons. It leaves
-out storage's slot, whose one key two tabs would race for, and its records, which load only after the
-first screen is drawn. It leaves out extra/undo, since a season already holds its past weeks and they have to outlast a reload. Letters
-aren't toasts, since they should stay to be read again, and nor are the words about unsaved play, which
-mustn't be dismissed. The register is a chart, so it isn't a
-data_table, and nor are the chooser's years, which are buttons. A year's number goes in a plain field and
-not a combobox, since a thousand numbers are nothing to browse.
+The page uses Stet's look, data_table, tabs, dialog, toasts, tooltips, shortcuts and icons. It leaves out
+storage's slot, whose one key two tabs would race for, and its records, which load only after the first
+screen is drawn. It leaves out extra/undo, since a season already holds its past weeks and they have to
+outlast a reload. Letters aren't toasts, since they should stay to be read again, and nor are the words
+about unsaved play, which mustn't be dismissed. The register is a chart, so it isn't a data_table, and nor
+are the chooser's years, which are buttons. A year's number goes in a plain field and not a combobox,
+since a thousand numbers are nothing to browse.
