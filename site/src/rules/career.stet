@@ -119,6 +119,9 @@ fn Career.play(edit self, shown: Season, move: Move) {
     week.stamps.size == 0 or (@season.past + [@season.current]).has(week)
   }
 
+  // Nor does it go back past any later stamp, even one that's still on the desk.
+  claim if move is :go_back(number) and shown.has_stamps_after(number) { identical(self, old self) }
+
   if @season != shown { return }
   match move {
     // The desk shows why a stamp would be refused, so a refusal needs no message.
