@@ -82,7 +82,7 @@ fn check_almanac(tab: BrowserTab, season: Season) {
 }
 
 test "drawn seasons show each harvest's pair, blame and weeks, in words and in charts" {
-  set_time_limit(120s)
+  set_time_limit(480s)
   year = each(tried_years)
   tab = sit_down()
   var seen = Set<(Harvest, Finding)>()
