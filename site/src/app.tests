@@ -1,6 +1,5 @@
-import json
 import test_tabs { css }
-import ./clerk { choose, sit_down, work }
+import ./clerk { choose, save_of, sit_down, work }
 import ./rules/playing { perfect_plan, play }
 import ./rules/years { Year }
 
@@ -30,11 +29,12 @@ test "a save whose first stamp is refused reopens its year at week 1" {
 }
 
 test "a save from the first release still loads" {
-  gentle = `{"year":"gentle","past":[[["sunshine","admit"]],[["mud","admit"],["frost","expel"]]],`
-    + `"current":[["bees","expel"],["blossom","delay"]]}`
-  wet = `{"year":"wet","past":[[["rain","admit"]]],"current":[["snow","expel"]]}`
+  // This is spelled out, since `save_of` would follow any change to the form.
+  text = `{"season":{"year":"wet","past":[[["rain","admit"]]],"current":[["snow","expel"]]},`
+    + `"shelf":[{"year":"gentle","past":[[["sunshine","admit"]],[["mud","admit"],["frost","expel"]]],`
+    + `"current":[["bees","expel"],["blossom","delay"]]}]}`
   tab = sit_down()
-  tab.store(:local, "career", `{"season":` + wet + `,"shelf":[` + gentle + `]}`)
+  tab.store(:local, "career", text)
   tab.reload()
   expect tab.is_visible("Week 2 of 8") and tab.texts(css(".crosser")) == ["out"]
   choose(tab, :gentle)
@@ -71,9 +71,8 @@ test "every button that turns the page shows the new one from its top" {
   set_time_limit(120s)
   tab = sit_down()
   tab.resize(360, 740)
-  gentle = json.encode(play(:gentle, List.filled(6, [])))
-  early = json.encode(play(:early, List.filled(7, [])))
-  tab.store(:local, "career", `{"season":` + gentle + `,"shelf":[` + early + `]}`)
+  (gentle, early) = (play(:gentle, List.filled(6, [])), play(:early, List.filled(7, [])))
+  tab.store(:local, "career", save_of(gentle, shelf: [early]))
   for button in [
     "Read the almanac", "Back to the desk", "Read the almanac", "Redo from week 6",
     "Let the week pass", "Read the almanac", "On to The Year of Early Shoots", "On to The Wet Year",

@@ -1,15 +1,21 @@
 // Helpers that work the desk as a person would, for the page tests.
-import json
+import json { Json }
 import test_tabs { BrowserTab, css, open_tab, wait }
 import ./rules/career { Career }
 import ./rules/season { Season }
 import ./rules/travelers { Traveler }
 import ./rules/years { Year }
 
+// Older links to 1742. The first brings `playing.half_played()`, and the second wins from there.
+pub const week_3_link = "/?year=1742&stamps=hfGZpgZm1762"
+pub const winning_link = "/?year=1742&stamps=hfGZpgZmnZsijZqkZotlZZ2377"
+pub const two_delays_link = "/?year=1742&stamps=FZGZ0929"
+
 pub fn sit_down() -> BrowserTab { open_tab("/") }
 
-// The text of a save that has this season on the desk, and every year under one key.
-pub fn save_of(season: Season, shelf: [Season] = []) -> Text {
+// The text of a save that has every year under one key. It takes Seasons, or StampBooks for a save
+// whose stamps break the rules.
+pub fn save_of<T: Json>(season: T, shelf: [T] = []) -> Text {
   `{"season":` + json.encode(season) + `,"shelf":` + json.encode(shelf) + "}"
 }
 
@@ -87,3 +93,21 @@ pub fn choose(tab: BrowserTab, year: Year) {
 pub fn on_desk(tab: BrowserTab) -> Text { tab.texts(css(".masthead [aria-haspopup]"))[0] }
 
 pub fn notices(tab: BrowserTab) -> List<Text> { tab.texts(css(".toast > span")) }
+
+pub table Screen | width: Int | height: Int {
+  phone          | 390        | 844
+  laptop         | 1366       | 768
+}
+
+// Calls each of the year's travelers, and expects the stamps' captions to be in view. A phone's
+// gate bar covers the foot of the window. A click scrolls, so this measures from the top of the
+// page.
+pub fn expect_captions_in_view(tab: BrowserTab, year: Year, screen: Screen) {
+  floor = if screen == :phone { tab.bounding_box(css(".gate-bar")).y } else { F64(screen.height) }
+  for who in year.cast() {
+    call(tab, who)
+    top = tab.bounding_box(css(".masthead")).y
+    captions = tab.bounding_boxes(css(".stamp small"))
+    expect captions.size == 3 and captions.all(box => box.y + box.height - top <= floor)
+  }
+}

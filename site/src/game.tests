@@ -1,6 +1,9 @@
 import json
 import test_tabs { BrowserTab, css, open_tab, wait }
-import ./clerk { choose, load, notices, saved_year, sit_down, storage_of, work }
+import ./clerk {
+  choose, load, notices, save_of, saved_year, sit_down, storage_of, two_delays_link, week_3_link,
+  winning_link, work,
+}
 import ./rules/playing { half_played, perfect_plan, play }
 import ./rules/season { Season }
 
@@ -70,9 +73,6 @@ test "a yes to going back is for the year that was asked about, though another t
   expect tab.texts(css(".year i")) == ["In week 1", "Not begun", "In week 3", "Not begun"]
 }
 
-const week_3_link = "/?year=1742&stamps=hfGZpgZm1762"
-const winning_link = "/?year=1742&stamps=hfGZpgZmnZsijZqkZotlZZ2377"
-const two_delays_link = "/?year=1742&stamps=FZGZ0929"
 const nothing_torn_up = "Nothing was torn up, since another tab has changed The Year 1742."
 
 test "a yes to starting over leaves a season that another tab has won since the question" {
@@ -272,11 +272,7 @@ test "no button or key in one year changes another year's stamps" {
     other => play(other, perfect_plan(other))
   )
   tab = sit_down()
-  tab.store(
-    :local,
-    "career",
-    `{"season":` + json.encode(start) + `,"shelf":` + json.encode(others) + "}",
-  )
+  tab.store(:local, "career", save_of(start, shelf: others))
   for press in presses {
     if press.size == 1 { tab.press(press) } else { tab.click(press) }
     wait(2s)

@@ -2,7 +2,7 @@ import json
 import test_tabs { BrowserTab, css, open_blank_tab, open_tab, wait }
 import ./clerk {
   choose, load, notices, on_desk, open_chooser, save_of, saved_year, sit_down, stamp, storage_of,
-  work,
+  week_3_link, winning_link, work,
 }
 import ./rules/playing { half_played, perfect_plan, play }
 import ./rules/transcript { write_stamps }
@@ -115,7 +115,7 @@ test "a link whose year or stamps can't be read gives a notice, and changes noth
     ("/?year=1742&stamps=%C3%A9%C3%A9%C3%A9a", unreadable_stamps),
     (sound[..sound.size - 5], unreadable_stamps),
     ("/?year=1742&stam", unreadable_stamps),
-    ("/?year=1742&amp;stamps=hfGZpgZm1762", unreadable_stamps),
+    (week_3_link.replace("&", "&amp;"), unreadable_stamps),
     (sound.replace("1742", "1800"), unreadable_stamps),
     (sound.replace("1742", "2000"), no_such_year),
     (sound.replace("1742", "wet"), no_such_year),
@@ -196,7 +196,7 @@ test "links that were sent before their letters were counted open as they did" {
   tab = open_tab("/?year=1587&stamps=jsZhLZLZZ7765")
   expect saved_year(tab, :numbered(1587)) == json.encode(unlucky_seasons()[0])
   expect tab.texts(css(".in-town .name")).has("Seedlings") and notices(tab).is_empty()
-  tab.visit("/?year=1742&stamps=hfGZpgZmnZsijZqkZotlZZ2377")
+  tab.visit(winning_link)
   expect tab.texts(css(".score")) == ["11 of 11 harvests gathered"]
 }
 

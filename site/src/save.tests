@@ -1,9 +1,9 @@
 import json
 import random
 import test_tabs { BrowserTab, css }
-import ./clerk { choose, notices, on_desk, saved_year, sit_down, stamp, work }
+import ./clerk { choose, notices, on_desk, save_of, saved_year, sit_down, stamp, work }
 import ./ledger { Part, part_at }
-import ./rules/playing { drawn_season, perfect_plan, play, reopened, tried_years }
+import ./rules/playing { book_of, drawn_season, perfect_plan, play, reopened, tried_years }
 import ./rules/season { Season, StampBook }
 import ./rules/travelers { Stamp, Traveler }
 import ./rules/week { Refusal, Week }
@@ -26,10 +26,8 @@ const unreadable_notice = "Your save couldn’t be read, so a new game has begun
 
 // The Gentle Year is won and put aside. In the Wet Year's week 2, the Bees have no visa yet.
 fn save_with_early_bees() -> Text {
-  `{"season":{"year":"wet","past":[[["sunshine","admit"]],[["mud","admit"],["bees","admit"]],`
-    + `[["snow","expel"]]],"current":[]},"shelf":[`
-    + json.encode(play(:gentle, perfect_plan(:gentle)))
-    + `]}`
+  wet = book_of(:wet, [[(:sunshine, :admit)], [(:mud, :admit), (:bees, :admit)], [(:snow, :expel)]])
+  save_of(wet, shelf: [play(:gentle, perfect_plan(:gentle)).stand_in()])
 }
 
 test "a refused stamp costs only its own week and those after it" {
@@ -51,9 +49,8 @@ test "a refused stamp costs only its own week and those after it" {
 
 // The Gentle Year is won and on the desk. The Year 1742 is in week 4, and its week 2 admits Frost.
 fn save_with_frost_admitted() -> Text {
-  `{"season":`
-    + json.encode(play(:gentle, perfect_plan(:gentle)))
-    + `,"shelf":[{"year":"1742","past":[[["sunshine","admit"]],[["frost","admit"]],[]],"current":[]}]}`
+  numbered = book_of(:numbered(1742), [[(:sunshine, :admit)], [(:frost, :admit)], []])
+  save_of(play(:gentle, perfect_plan(:gentle)).stand_in(), shelf: [numbered])
 }
 
 test "a link to a numbered year with a refused stamp opens it as it's rescued" {
@@ -71,7 +68,7 @@ test "a link to a numbered year with a refused stamp opens it as it's rescued" {
 test "every year can be begun, and each keeps its own stamps" {
   set_time_limit(120s)
   shelf = years.numbered_years().map(year => play(year, [[], []]))
-  whole = clerk.save_of(Season(:gentle), shelf: shelf)
+  whole = save_of(Season(:gentle), shelf: shelf)
   tab = open_with(whole)
   choose(tab, :numbered(1742))
   work(tab, [[]])
@@ -82,11 +79,10 @@ test "every year can be begun, and each keeps its own stamps" {
 }
 
 test "the notice names the years that were cut short, though they aren't on the desk" {
-  tab = open_with(
-    `{"season":{"year":"wet","past":[[["sunshine","admit"]],[]],"current":[["mud","admit"]]},"shelf":[`
-      + `{"year":"gentle","past":[[["sunshine","admit"],["mud","admit"],["blossom","admit"]]],"current":[]},`
-      + `{"year":"frozen","past":[[["seedlings","admit"]],[]],"current":[["lambs","admit"]]}]}`
-  )
+  wet = book_of(:wet, [[(:sunshine, :admit)], []], current: [(:mud, :admit)])
+  gentle = book_of(:gentle, [[(:sunshine, :admit), (:mud, :admit), (:blossom, :admit)]])
+  frozen = book_of(:frozen, [[(:seedlings, :admit)], []], current: [(:lambs, :admit)])
+  tab = open_with(save_of(wet, shelf: [gentle, frozen]))
   expect tab.is_visible("Week 3 of 8") and tab.texts(css(".crosser")) == ["in"]
   expect notices(tab) == [
     refusal_notice("The Gentle Year reopens at week 1. The Year the Gate Froze reopens at week 3."),
@@ -122,7 +118,7 @@ test "every part of a save has a key of its own, and is found by it" {
 }
 
 test "a year's own key counts before the one that has every year" {
-  tab = open_with(clerk.save_of(play(:wet, [[:sunshine], []]), shelf: [play(:early, [[]])]))
+  tab = open_with(save_of(play(:wet, [[:sunshine], []]), shelf: [play(:early, [[]])]))
   tab.click("Start over")
   tab.click("Tear them up")
   choose(tab, :early)
@@ -196,7 +192,7 @@ test "an open tab tells of a damaged save, even one that it slept through" {
 
 test "an open tab keeps its game when the save turns into something else" {
   (is_heard, key) = (each(true, false), each("career", "career/gentle"))
-  tab = open_with(clerk.save_of(play(:wet, [[]]), shelf: [play(:early, [[]])]))
+  tab = open_with(save_of(play(:wet, [[]]), shelf: [play(:early, [[]])]))
   choose(tab, :gentle)
   work(tab, [[:sunshine]])
   tab.store(:local, key, "not a save", is_heard: is_heard)
@@ -240,15 +236,8 @@ test "the notice is in view, and covers neither the stamps nor the gate" {
 
 test "a notice that names hundreds of years stays within the window" {
   (width, height) = each((1366, 768), (360, 740))
-  books = years.numbered_years()[..200].map(year => StampBook {
-    year,
-    past: [],
-    current: Map.of([Traveler.frost], who => (who, Stamp.admit)),
-  })
-
-  tab = open_with(
-    `{"season":` + json.encode(Season(:gentle)) + `,"shelf":` + json.encode(books) + "}"
-  )
+  books = years.numbered_years()[..200].map(year => book_of(year, [], current: [(:frost, :admit)]))
+  tab = open_with(save_of(book_of(:gentle, []), shelf: books))
   tab.resize(width, height)
   notice = tab.bounding_box(css(".toast"))
   expect 0.0 <= notice.y and notice.y + notice.height <= F64(height)
@@ -314,7 +303,7 @@ test "each year of a drawn save keeps just the weeks before its first refused st
     at = seed % tried_years.size
     desk_book = books.remove(at)
     rng.shuffle(edit books)
-    text = `{"season":` + json.encode(desk_book) + `,"shelf":` + json.encode(books) + "}"
+    text = save_of(desk_book, shelf: books)
     tab.store(:local, "career", text)
     tab.reload()
     expect on_desk(tab) == if at < 4 { "Year {at + 1} of 4" } else { "The Year {tried_years[at]}" }

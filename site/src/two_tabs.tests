@@ -1,7 +1,10 @@
 // Two tabs that share one save.
 import json
 import test_tabs { BrowserTab, css, open_blank_tab, open_tab }
-import ./clerk { choose, notices, open_chooser, save_of, saved_year, stamp, storage_of }
+import ./clerk {
+  choose, notices, open_chooser, save_of, saved_year, stamp, storage_of, two_delays_link,
+  week_3_link, winning_link,
+}
 import ./rules/playing { half_played, play }
 
 with test_tabs
@@ -35,7 +38,7 @@ test "two links that are opened together both keep their seasons" {
     ("/?year=1066&stamps=FZGZ2623", "The Year 1066, In week 3, The Year 1742, In week 3"),
     ("/?year=1066", "The Year 1742, In week 3"),
   )
-  var links: List<Text> = ["/?year=1742&stamps=FZGZ0929", second_link]
+  var links: List<Text> = [two_delays_link, second_link]
   if each(false, true) { links.reverse() }
   tab = at_once(
     Map.of(["career"], key => (Text(key), Text(wet_year_begun))),
@@ -63,8 +66,8 @@ fn deeds_in_1742() -> List<List<Text>> {
     [plain, "Take back the stamp on Frost", "Back a week"],
     [plain, "Back a week", "Tear them up"],
     [plain, "Start over", "Tear them up"],
-    ["/?year=1742&stamps=hfGZpgZmnZsijZqkZotlZZ2377"],
-    ["/?year=1742&stamps=FZGZ0929", "Tear them up"],
+    [winning_link],
+    [two_delays_link, "Tear them up"],
     [plain, "The Year 1742", "A mild year"],
     [plain, "The Year 1742", css("[data-year=early]")],
   ]
@@ -85,7 +88,7 @@ fn storage_with(save: Save) -> Map<Text, Text> {
     :under_one_key => tab.store(:local, "career", text)
     :damaged => tab.store(:local, "career", text.replace(`[[],[]]`, `[[],[],[["bees","admit"]]]`))
     :played_here => {
-      tab.visit("/?year=1742&stamps=hfGZpgZm1762")
+      tab.visit(week_3_link)
       choose(tab, :wet)
       clerk.work(tab, [[:sunshine]])
       choose(tab, :frozen)
@@ -155,7 +158,7 @@ test "unsaved play gives way to what another tab saves in the same year, and a n
 }
 
 test "making room by clearing the browser's storage doesn't cost the unsaved play" {
-  tab = open_tab("/?year=1742&stamps=hfGZpgZm1762")
+  tab = open_tab(week_3_link)
   tab.set_storage_full(true)
   clerk.work(tab, [[:snow]])
   tab.set_storage_full(false)

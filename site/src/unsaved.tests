@@ -1,7 +1,7 @@
 import json
 import random
 import test_tabs { BrowserTab, css, open_tab, wait }
-import ./clerk { choose, load, notices, saved_year, stamp, work }
+import ./clerk { Screen, choose, expect_captions_in_view, load, notices, saved_year, stamp, work }
 import ./rules/career { Career }
 import ./rules/playing { play }
 import ./rules/season { Season }
@@ -88,9 +88,9 @@ test "the page says that play isn't saved just when a reload would lose some, in
 
 test "the words are in view, and cover no button or caption, however the gate bar grows" {
   set_time_limit(120s)
-  (width, height) = each((390, 844), (1366, 768))
+  screen = each(Screen.all)
   tab = open_tab("/")
-  tab.resize(width, height)
+  tab.resize(screen.width, screen.height)
   for passed in 0..7 {
     // With nobody admitted, the bar has every last call as well as a full gate.
     season = play(:numbered(1742), List.filled(passed, []))
@@ -101,15 +101,10 @@ test "the words are in view, and cover no button or caption, however the gate ba
     for who in season.all_in(:town)[..season.current.limit()] { stamp(tab, who, "Expel") }
     expect says_unsaved(tab) and notices(tab).is_empty()
     words = tab.bounding_box(css(".unsaved"))
-    expect 0.0 <= words.x and words.x + words.width <= F64(width)
-    expect 0.0 <= words.y and words.y + words.height <= F64(height)
+    expect 0.0 <= words.x and words.x + words.width <= F64(screen.width)
+    expect 0.0 <= words.y and words.y + words.height <= F64(screen.height)
     expect tab.bounding_boxes(css(".masthead button, .gate-bar button, .stamp"))
       .all(box => not box.overlaps(words))
-    floor = if width == 390 { tab.bounding_box(css(".gate-bar")).y } else { F64(height) }
-    for who in season.year().cast() {
-      clerk.call(tab, who)
-      top = tab.bounding_box(css(".masthead")).y
-      expect tab.bounding_boxes(css(".stamp small")).all(box => box.y + box.height - top <= floor)
-    }
+    expect_captions_in_view(tab, season.year(), screen)
   }
 }

@@ -2,7 +2,7 @@ import random
 import test_tabs { BrowserTab, css }
 import ../clerk { choose, load, sit_down, stamp, work }
 import ../rules/plain { Stay, begins_with, crossers_by_week, not_yet, stays_in, winning_plans }
-import ../rules/playing { drawn_season, play, tried_years }
+import ../rules/playing { drawn_season, play, send_through, tried_years }
 import ../rules/travelers { Stamp }
 import ../rules/week { Week }
 import ../rules/years { Year }
@@ -152,9 +152,7 @@ fn half_stamped(year: Year, plans: [List<Stay>], seed: Int) -> Season {
   weeks = crossers_by_week(year, plans[rng.below(plans.size)])
   var season = play(year, weeks[..rng.below(weeks.size)])
   for who in weeks[season.past.size] {
-    if rng.below(3) > 0 {
-      season.stamp(who, if season.place(who) == :town { :expel } else { :admit })
-    }
+    if rng.below(3) > 0 { send_through(edit season, who) }
   }
 
   for _ in 0..rng.below(10) {

@@ -1,5 +1,5 @@
 import test_tabs { BoundingBox, BrowserTab, css, open_tab }
-import ../clerk { load, sit_down, work }
+import ../clerk { load, sit_down, week_3_link, work }
 import ../rules/playing { play }
 
 with test_tabs
@@ -40,7 +40,7 @@ fn are_names_apart(tab: BrowserTab) -> Bool {
 test "no two names touch with seven in town, or with all twelve" {
   set_time_limit(120s)
   (width, height) = each((1366, 768), (390, 844))
-  tab = open_tab("/?year=1742&stamps=hfGZpgZm1762")
+  tab = open_tab(week_3_link)
   tab.resize(width, height)
   tab.set_reduced_motion(true)
   expect tab.count(css(".in-town")) == 7 and are_names_apart(tab)

@@ -1,5 +1,5 @@
 import test_tabs { BrowserTab, css }
-import ../clerk { call, load, sit_down, stamp, work }
+import ../clerk { Screen, call, expect_captions_in_view, load, sit_down, stamp, work }
 import ../rules/playing { drawn_season, tried_years }
 import ../rules/season { Season }
 import ../rules/years { Year }
@@ -146,20 +146,14 @@ test "the stamps' captions fit a laptop under the annals' longest last call" {
 
 test "the stamps' captions are in view at the desk of 1742, however a phone's gate bar grows" {
   set_time_limit(120s)
-  (width, height) = each((390, 844), (1366, 768))
+  screen = each(Screen.all)
   tab = sit_down()
-  tab.resize(width, height)
+  tab.resize(screen.width, screen.height)
   for passed in 0..7 {
     // With nobody admitted, the bar has every last call as well as a full gate.
     var season = playing.play(:numbered(1742), List.filled(passed, []))
     for who in season.all_in(:town)[..season.current.limit()] { season.stamp(who, :expel) }
     load(tab, season)
-    floor = if width == 390 { tab.bounding_box(css(".gate-bar")).y } else { F64(height) }
-    for who in season.year().cast() {
-      call(tab, who)
-      top = tab.bounding_box(css(".masthead")).y
-      captions = tab.bounding_boxes(css(".stamp small"))
-      expect captions.size == 3 and captions.all(box => box.y + box.height - top <= floor)
-    }
+    expect_captions_in_view(tab, season.year(), screen)
   }
 }

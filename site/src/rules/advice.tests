@@ -1,5 +1,5 @@
 import ./plain { Stay, begins_with, harvests_of, stays_in, winning_plans }
-import ./playing { dancers_plan, drawn_season, play, tried_years }
+import ./playing { a_week_on, dancers_plan, drawn_season, play, tried_years }
 
 test "following the advice saves every harvest" {
   set_time_limit(120s)
@@ -26,15 +26,6 @@ test "a wet stamp that can't be kept doesn't change the advice" {
 fn can_be_won(season: Season, plans: [List<Stay>]) -> Bool {
   stays = stays_in(season)
   plans.any(plan => begins_with(plan, stays, season.past.size))
-}
-
-fn a_week_on(take season: Season, crossers: [Traveler]) -> Season {
-  for who in crossers {
-    season.stamp(who, if season.place(who) == :town { :expel } else { :admit })
-  }
-
-  season.open_gate()
-  season
 }
 
 // Every choice of crossers that the visas and the gate allow this week.

@@ -1,7 +1,7 @@
 // Helpers that play seasons for the other tests.
 import random
 import ./advice { advise }
-import ./season { Season }
+import ./season { Season, StampBook }
 import ./travelers { Stamp, Traveler }
 import ./years { Year }
 
@@ -11,16 +11,22 @@ import ./years { Year }
 pub const tried_years: List<Year> =
   years.old_four + [Year.numbered(1535), Year.numbered(1650), Year.numbered(1742)]
 
-// Sends each week's travelers through the gate: in if they're queuing, and out if they're in town.
+// Stamps someone to cross: in if they're queuing, and out if they're in town.
+pub fn send_through(edit season: Season, who: Traveler) {
+  season.stamp(who, if season.place(who) == :town { :expel } else { :admit })
+}
+
+pub fn a_week_on(take season: Season, crossers: [Traveler]) -> Season {
+  for who in crossers { send_through(edit season, who) }
+
+  season.open_gate()
+  season
+}
+
+// Sends each week's travelers through the gate.
 pub fn play(year: Year, weeks: List<List<Traveler>>) -> Season {
   var season = Season(year)
-  for crossers in weeks {
-    for who in crossers {
-      season.stamp(who, if season.place(who) == :town { :expel } else { :admit })
-    }
-
-    season.open_gate()
-  }
+  for crossers in weeks { season = a_week_on(season, crossers) }
 
   season
 }
@@ -37,6 +43,19 @@ pub fn muddle_through(year: Year, weeks: List<List<(Traveler, Stamp)>>) -> Seaso
   }
 
   season
+}
+
+// These stamps as a save would have them, whether or not the rules allow them.
+pub fn book_of(
+  year: Year,
+  past: List<List<(Traveler, Stamp)>>,
+  current: List<(Traveler, Stamp)> = [],
+) -> StampBook {
+  StampBook {
+    year,
+    past: past.map(stamps => Map.of(stamps, entry => entry)),
+    current: Map.of(current, entry => entry),
+  }
 }
 
 // A whole season, which keeps to a perfect plan for some weeks and then stamps by chance. Stamps
