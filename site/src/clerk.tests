@@ -2,6 +2,7 @@
 import json { Json }
 import test_tabs { BrowserTab, css, open_tab, wait }
 import ./rules/career { Career }
+import ./rules/playing { book_of, perfect_plan, play }
 import ./rules/season { Season }
 import ./rules/travelers { Traveler }
 import ./rules/years { Year }
@@ -17,6 +18,19 @@ pub fn sit_down() -> BrowserTab { open_tab("/") }
 // whose stamps break the rules.
 pub fn save_of<T: Json>(season: T, shelf: [T] = []) -> Text {
   `{"season":` + json.encode(season) + `,"shelf":` + json.encode(shelf) + "}"
+}
+
+// The Gentle Year is won and put aside. In the Wet Year's week 2, the Bees have no visa yet.
+pub fn save_with_early_bees() -> Text {
+  wet = book_of(:wet, [[(:sunshine, :admit)], [(:mud, :admit), (:bees, :admit)], [(:snow, :expel)]])
+  save_of(wet, shelf: [play(:gentle, perfect_plan(:gentle)).stand_in()])
+}
+
+pub fn open_with(text: Str) -> BrowserTab {
+  tab = sit_down()
+  tab.store(:local, "career", text)
+  tab.reload()
+  tab
 }
 
 // Puts a season on the desk, as if another tab had played it.
@@ -93,6 +107,10 @@ pub fn choose(tab: BrowserTab, year: Year) {
 pub fn on_desk(tab: BrowserTab) -> Text { tab.texts(css(".masthead [aria-haspopup]"))[0] }
 
 pub fn notices(tab: BrowserTab) -> List<Text> { tab.texts(css(".toast > span")) }
+
+pub fn refusal_notice(news: Str) -> Text {
+  "Your save had stamps that the rules refuse. {news} The rest is as you left it."
+}
 
 pub table Screen | width: Int | height: Int {
   phone          | 390        | 844

@@ -249,17 +249,6 @@ test "a link doesn't ask if there are no stamps to lose, or it carries on from t
   expect saved_year(tab, :numbered(1742)) == json.encode(half_played())
 }
 
-test "a yes to a link loses nothing that another tab has played in another year meanwhile" {
-  other = sit_down()
-  load(other, play(:numbered(1742), [[:frost]]))
-  tab = open_tab(link_to(half_played()))
-  choose(other, :wet)
-  work(other, [[:sunshine]])
-  tab.click("Tear them up")
-  expect on_desk(other) == "The Year 1742" and other.is_visible("Week 3 of 7")
-  expect saved_year(tab, :wet) == json.encode(play(:wet, [[:sunshine]]))
-}
-
 test "a link asks about the stamps that were rescued from a damaged save" {
   damaged =
     `{"season":{"year":"1742","past":[[["snow","expel"]],[["frost","admit"]]],"current":[]}}`

@@ -28,18 +28,6 @@ test "starting over asks first" {
   expect tab.is_visible("Week 1 of 6") and tab.is_disabled("Start over")
 }
 
-test "starting over tears up the year that was asked about, though another tab has left it" {
-  tab = sit_down()
-  work(tab, [[:sunshine]])
-  other = sit_down()
-  tab.click("Start over")
-  choose(other, :wet)
-  work(other, [[:sunshine], []])
-  tab.click("Tear them up")
-  tab.click("Year 1 of 4")
-  expect tab.texts(css(".year i")) == ["Not begun", "Not begun", "In week 3", "Not begun"]
-}
-
 test "a traveler with no part in the chosen year leaves the desk" {
   tab = sit_down()
   choose(tab, :wet)

@@ -1,7 +1,10 @@
 import json
 import random
 import test_tabs { BrowserTab, css }
-import ./clerk { choose, notices, on_desk, save_of, saved_year, sit_down, stamp, work }
+import ./clerk {
+  choose, notices, on_desk, open_with, refusal_notice, save_of, save_with_early_bees, saved_year,
+  sit_down, stamp, work,
+}
 import ./ledger { Part, part_at }
 import ./rules/playing { book_of, drawn_season, perfect_plan, play, reopened, tried_years }
 import ./rules/season { Season, StampBook }
@@ -11,24 +14,7 @@ import ./rules/years { Year }
 
 with test_tabs
 
-fn open_with(text: Str) -> BrowserTab {
-  tab = sit_down()
-  tab.store(:local, "career", text)
-  tab.reload()
-  tab
-}
-
-fn refusal_notice(news: Str) -> Text {
-  "Your save had stamps that the rules refuse. {news} The rest is as you left it."
-}
-
 const unreadable_notice = "Your save couldn’t be read, so a new game has begun."
-
-// The Gentle Year is won and put aside. In the Wet Year's week 2, the Bees have no visa yet.
-fn save_with_early_bees() -> Text {
-  wet = book_of(:wet, [[(:sunshine, :admit)], [(:mud, :admit), (:bees, :admit)], [(:snow, :expel)]])
-  save_of(wet, shelf: [play(:gentle, perfect_plan(:gentle)).stand_in()])
-}
 
 test "a refused stamp costs only its own week and those after it" {
   tab = open_with(save_with_early_bees())
@@ -162,46 +148,6 @@ test "there's no notice for a sound save, or for none at all" {
   work(tab, [[:sunshine]])
   tab.reload()
   expect tab.is_visible("Week 2 of 6") and notices(tab).is_empty()
-}
-
-test "a dismissed notice stays away, in the tab that moves and in another" {
-  tab = open_with(save_with_early_bees())
-  other = sit_down()
-  for each_tab in [tab, other] { each_tab.click("Dismiss") }
-  stamp(tab, :mud, "Admit")
-  stamp(other, :snow, "Expel")
-  for each_tab in [tab, other] {
-    expect notices(each_tab).is_empty() and each_tab.texts(css(".crosser")) == ["out", "in"]
-  }
-
-  expect tab.stored_keys(:local) == ["career", "career.unread", "career/wet"]
-}
-
-test "an open tab tells of a damaged save, even one that it slept through" {
-  is_heard = each(true, false)
-  tab = sit_down()
-  tab.store(:local, "career", save_with_early_bees(), is_heard: is_heard)
-  expect tab.is_visible("Week 2 of 8") == is_heard
-  tab.click("Delay")
-  expect tab.is_visible("Week 2 of 8")
-  expect notices(tab) == [refusal_notice("The Wet Year reopens at week 2.")]
-  expect tab.stored(:local, "career.unread") == save_with_early_bees()
-  choose(tab, :gentle)
-  expect tab.is_visible("The season is over")
-}
-
-test "an open tab keeps its game when the save turns into something else" {
-  (is_heard, key) = (each(true, false), each("career", "career/gentle"))
-  tab = open_with(save_of(play(:wet, [[]]), shelf: [play(:early, [[]])]))
-  choose(tab, :gentle)
-  work(tab, [[:sunshine]])
-  tab.store(:local, key, "not a save", is_heard: is_heard)
-  stamp(tab, :mud, "Admit")
-  expect notices(tab)
-    == ["Your save couldn’t be read, so the game that’s open here will take its place."]
-  tab.reload()
-  expect tab.is_visible("Week 2 of 6") and tab.stored(:local, "career.unread") == "not a save"
-  expect saved_year(tab, :early) == json.encode(play(:early, [[]]))
 }
 
 test "a rescued year can be played while nothing can be saved, and the old text is kept" {

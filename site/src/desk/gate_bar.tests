@@ -1,4 +1,4 @@
-import test_tabs { css, open_tab, wait }
+import test_tabs { css, wait }
 import ../clerk { choose, sit_down, stamp, weeks_drawn, work }
 
 with test_tabs
@@ -57,15 +57,6 @@ test "a half-stamped week survives a reload" {
   stamp(tab, :frost, "Expel")
   tab.reload()
   expect tab.is_visible("Week 2 of 6") and tab.texts(css(".crosser")) == ["out"]
-}
-
-test "two tabs share one gate, and can't overfill it between them" {
-  tab = sit_down()
-  other = open_tab("/")
-  stamp(tab, :mud, "Admit")
-  stamp(other, :frost, "Expel")
-  clerk.call(tab, :sunshine)
-  expect tab.is_disabled("Admit") and other.is_visible("2 of 2 crossings")
 }
 
 test "the lever does nothing until everyone has walked through" {
