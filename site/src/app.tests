@@ -21,28 +21,6 @@ test "the keys stamp nothing while the regulations are open" {
   expect tab.is_visible("0 of 2 crossings")
 }
 
-test "a save whose first stamp is refused reopens its year at week 1" {
-  tab = sit_down()
-  tab.store(:local, "career", `{"season":{"year":"wet","past":[[["bees","admit"]]],"current":[]}}`)
-  tab.reload()
-  expect tab.is_visible("Week 1 of 8")
-}
-
-test "a save from the first release still loads" {
-  // This is spelled out, since `save_of` would follow any change to the form.
-  text = `{"season":{"year":"wet","past":[[["rain","admit"]]],"current":[["snow","expel"]]},`
-    + `"shelf":[{"year":"gentle","past":[[["sunshine","admit"]],[["mud","admit"],["frost","expel"]]],`
-    + `"current":[["bees","expel"],["blossom","delay"]]}]}`
-  tab = sit_down()
-  tab.store(:local, "career", text)
-  tab.reload()
-  expect tab.is_visible("Week 2 of 8") and tab.texts(css(".crosser")) == ["out"]
-  choose(tab, :gentle)
-  expect tab.is_visible("Week 3 of 6")
-  expect tab.texts(css(".in-town .name")) == ["Snow", "Long Evenings", "Sunshine", "Mud"]
-  expect tab.texts(css(".tag")) == ["Delayed", "Expelled"]
-}
-
 test "the fullest desk and its almanac fit a phone" {
   set_time_limit(120s)
   year = each(Year.wet, Year.numbered(1742))

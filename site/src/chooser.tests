@@ -154,17 +154,6 @@ test "the fourth year's almanac goes on to a bitter year of the annals" {
   expect ways_to_win(numbered_on_desk(tab)) < 20 and tab.has_text(css(".gate-bar h2"), "Week 1 of")
 }
 
-test "drawing a year loses no stamps that couldn't be saved" {
-  tab = sit_down()
-  work(tab, [[]])
-  tab.set_storage_full(true)
-  choose(tab, :numbered(1742))
-  work(tab, [[], []])
-  ask_for(tab, :mild)
-  open_chooser(tab)
-  expect listed(tab) == [("The Year 1742", "In week 3")]
-}
-
 test "a laptop shows the annals without scrolling, and a phone fits them" {
   tab = sit_down()
   begun = bitter_years()[..30].map(year => play(year, [[]]))

@@ -4,6 +4,7 @@ import test_tabs { BrowserTab, css, open_tab, wait }
 import ./rules/career { Career }
 import ./rules/playing { book_of, perfect_plan, play }
 import ./rules/season { Season }
+import ./rules/transcript { write_stamps }
 import ./rules/travelers { Traveler }
 import ./rules/years { Year }
 
@@ -11,6 +12,8 @@ import ./rules/years { Year }
 pub const week_3_link = "/?year=1742&stamps=hfGZpgZm1762"
 pub const winning_link = "/?year=1742&stamps=hfGZpgZmnZsijZqkZotlZZ2377"
 pub const two_delays_link = "/?year=1742&stamps=FZGZ0929"
+
+pub fn link_to(season: Season) -> Text { "/?year={season.year()}&stamps={write_stamps(season)}" }
 
 pub fn sit_down() -> BrowserTab { open_tab("/") }
 

@@ -6,12 +6,15 @@ import ./rules/season { Season }
 
 with test_tabs
 
-test "a season can be played while nothing can be saved" {
+test "starting over asks first" {
   tab = sit_down()
-  tab.set_storage_full(true)
-  work(tab, [[:sunshine], [:mud]])
-  expect tab.is_visible("Week 3 of 6") and tab.has_text(css("main"), "Your play isn’t saved")
-  expect tab.texts(css(".in-town .name")) == ["Frost", "Snow", "Long Evenings", "Sunshine", "Mud"]
+  work(tab, [[:sunshine]])
+  tab.click("Start over")
+  tab.click("Keep them")
+  expect tab.is_visible("Week 2 of 6")
+  tab.click("Start over")
+  tab.click("Tear them up")
+  expect tab.is_visible("Week 1 of 6") and tab.is_disabled("Start over")
 }
 
 test "redoing a finished year from week 1 asks before its stamps are torn up" {

@@ -1,7 +1,7 @@
 import json
 import test_tabs { BrowserTab, css, open_blank_tab, open_tab, wait }
 import ./clerk {
-  choose, load, notices, on_desk, open_chooser, save_of, saved_year, sit_down, stamp, storage_of,
+  choose, link_to, load, notices, on_desk, open_chooser, save_of, saved_year, sit_down, stamp, storage_of,
   week_3_link, winning_link, work,
 }
 import ./rules/playing { half_played, perfect_plan, play }
@@ -94,8 +94,6 @@ const unreadable_stamps =
   "That link’s stamps couldn’t be read, so nothing has changed. It may have been cut short."
 
 const question = "Tear up the stamps of The Year 1742?"
-
-fn link_to(season: Season) -> Text { "/?year={season.year()}&stamps={write_stamps(season)}" }
 
 test "a link's season is saved, and a reload doesn't bring it again" {
   tab = open_tab(link_to(half_played()))
@@ -260,14 +258,6 @@ test "a link asks about the stamps that were rescued from a damaged save" {
   tab.click("Tear them up")
   expect saved_year(tab, :numbered(1742)) == json.encode(half_played())
   expect tab.stored(:local, "career.unread") == damaged
-}
-
-test "a link's season can be played while nothing can be saved" {
-  tab = sit_down()
-  tab.set_storage_full(true)
-  tab.visit(link_to(half_played()))
-  work(tab, [[:snow]])
-  expect tab.is_visible("Week 4 of 7") and tab.has_text(css("main"), "Your play isn’t saved")
 }
 
 test "a finished season's link opens its almanac, after a question too" {

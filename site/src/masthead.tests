@@ -17,17 +17,6 @@ test "each year keeps its own stamps" {
   expect tab.texts(css(".year i")) == ["2 of 7 harvests", "Not begun", "Not begun", "In week 3"]
 }
 
-test "starting over asks first" {
-  tab = sit_down()
-  work(tab, [[:sunshine]])
-  tab.click("Start over")
-  tab.click("Keep them")
-  expect tab.is_visible("Week 2 of 6")
-  tab.click("Start over")
-  tab.click("Tear them up")
-  expect tab.is_visible("Week 1 of 6") and tab.is_disabled("Start over")
-}
-
 test "a traveler with no part in the chosen year leaves the desk" {
   tab = sit_down()
   choose(tab, :wet)

@@ -16,6 +16,24 @@ with test_tabs
 
 const unreadable_notice = "Your save couldn’t be read, so a new game has begun."
 
+test "a save from the first release still loads" {
+  // This is spelled out, since `save_of` would follow any change to the form.
+  text = `{"season":{"year":"wet","past":[[["rain","admit"]]],"current":[["snow","expel"]]},`
+    + `"shelf":[{"year":"gentle","past":[[["sunshine","admit"]],[["mud","admit"],["frost","expel"]]],`
+    + `"current":[["bees","expel"],["blossom","delay"]]}]}`
+  tab = open_with(text)
+  expect tab.is_visible("Week 2 of 8") and tab.texts(css(".crosser")) == ["out"]
+  choose(tab, :gentle)
+  expect tab.is_visible("Week 3 of 6")
+  expect tab.texts(css(".in-town .name")) == ["Snow", "Long Evenings", "Sunshine", "Mud"]
+  expect tab.texts(css(".tag")) == ["Delayed", "Expelled"]
+}
+
+test "a save whose first stamp is refused reopens its year at week 1" {
+  tab = open_with(`{"season":{"year":"wet","past":[[["bees","admit"]]],"current":[]}}`)
+  expect tab.is_visible("Week 1 of 8")
+}
+
 test "a refused stamp costs only its own week and those after it" {
   tab = open_with(save_with_early_bees())
   expect tab.is_visible("Week 2 of 8") and tab.count(css(".dot")) == 0
@@ -148,19 +166,6 @@ test "there's no notice for a sound save, or for none at all" {
   work(tab, [[:sunshine]])
   tab.reload()
   expect tab.is_visible("Week 2 of 6") and notices(tab).is_empty()
-}
-
-test "a rescued year can be played while nothing can be saved, and the old text is kept" {
-  tab = open_with(save_with_early_bees())
-  tab.set_storage_full(true)
-  work(tab, [[:mud], []])
-  expect tab.is_visible("Week 4 of 8") and tab.stored(:local, "career") == save_with_early_bees()
-  expect tab.stored_keys(:local) == ["career"]
-  tab.set_storage_full(false)
-  work(tab, [[]])
-  tab.reload()
-  expect tab.is_visible("Week 5 of 8") and notices(tab).is_empty()
-  expect tab.stored(:local, "career.unread") == save_with_early_bees()
 }
 
 test "a rescue is saved even if it leaves no more than a new game" {

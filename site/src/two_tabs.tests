@@ -354,14 +354,3 @@ test "unsaved play gives way to what another tab saves in the same year, and a n
   expect tab.is_visible("1 of 2 crossings") and tab.count(css(".unsaved")) == 0
   expect saved_year(tab, :numbered(1742)) == json.encode(half_played())
 }
-
-test "making room by clearing the browser's storage doesn't cost the unsaved play" {
-  tab = open_tab(week_3_link)
-  tab.set_storage_full(true)
-  work(tab, [[:snow]])
-  tab.set_storage_full(false)
-  for key in tab.stored_keys(:local) { tab.store(:local, key, none) }
-  work(tab, [[]])
-  tab.reload()
-  expect tab.is_visible("Week 5 of 7")
-}

@@ -1,9 +1,13 @@
+// Play that the browser has no room for. two_tabs.tests has what another tab does to it.
 import json
 import random
 import test_tabs { BrowserTab, css, open_tab, wait }
-import ./clerk { Screen, choose, expect_captions_in_view, load, notices, saved_year, stamp, work }
+import ./clerk {
+  Screen, choose, expect_captions_in_view, link_to, load, notices, open_chooser, open_with,
+  save_with_early_bees, saved_year, sit_down, stamp, week_3_link, work,
+}
 import ./rules/career { Career }
-import ./rules/playing { play }
+import ./rules/playing { half_played, play }
 import ./rules/season { Season }
 import ./rules/years { Year }
 
@@ -36,6 +40,58 @@ test "the almanac says that play isn't saved" {
   work(tab, List.filled(7, []))
   tab.click("Read the almanac")
   expect tab.is_visible("0 of 11 harvests gathered") and says_unsaved(tab)
+}
+
+test "a season can be played while nothing can be saved" {
+  tab = sit_down()
+  tab.set_storage_full(true)
+  work(tab, [[:sunshine], [:mud]])
+  expect tab.is_visible("Week 3 of 6") and says_unsaved(tab)
+  expect tab.texts(css(".in-town .name")) == ["Frost", "Snow", "Long Evenings", "Sunshine", "Mud"]
+}
+
+test "a link's season can be played while nothing can be saved" {
+  tab = sit_down()
+  tab.set_storage_full(true)
+  tab.visit(link_to(half_played()))
+  work(tab, [[:snow]])
+  expect tab.is_visible("Week 4 of 7") and says_unsaved(tab)
+}
+
+test "a rescued year can be played while nothing can be saved, and the old text is kept" {
+  tab = open_with(save_with_early_bees())
+  tab.set_storage_full(true)
+  work(tab, [[:mud], []])
+  expect tab.is_visible("Week 4 of 8") and tab.stored(:local, "career") == save_with_early_bees()
+  expect tab.stored_keys(:local) == ["career"]
+  tab.set_storage_full(false)
+  work(tab, [[]])
+  tab.reload()
+  expect tab.is_visible("Week 5 of 8") and notices(tab).is_empty()
+  expect tab.stored(:local, "career.unread") == save_with_early_bees()
+}
+
+test "drawing a year loses no stamps that couldn't be saved" {
+  tab = sit_down()
+  work(tab, [[]])
+  tab.set_storage_full(true)
+  choose(tab, :numbered(1742))
+  work(tab, [[], []])
+  open_chooser(tab)
+  tab.click("A mild year")
+  open_chooser(tab)
+  expect tab.texts(css(".begun b, .begun i")) == ["The Year 1742", "In week 3"]
+}
+
+test "making room by clearing the browser's storage doesn't cost the unsaved play" {
+  tab = open_tab(week_3_link)
+  tab.set_storage_full(true)
+  work(tab, [[:snow]])
+  tab.set_storage_full(false)
+  for key in tab.stored_keys(:local) { tab.store(:local, key, none) }
+  work(tab, [[]])
+  tab.reload()
+  expect tab.is_visible("Week 5 of 7")
 }
 
 const drawn_years = [Year.gentle, Year.numbered(1742)]
