@@ -34,6 +34,18 @@ test "anything but a number in the annals is refused, and changes nothing" {
   expect on_desk(tab) == "Year 1 of 4" and storage_of(tab) == saved
 }
 
+test "typing on takes a refusal away, and opens nothing until the button is pressed" {
+  tab = sit_down()
+  open_chooser(tab)
+  tab.type("Year’s number", "174")
+  tab.click("Open that year")
+  expect tab.texts(css(".refusal")) == ["Type a whole number from 1000 to 1999."]
+  tab.type("Year’s number", "1742")
+  expect tab.count(css(".refusal")) == 0 and on_desk(tab) == "Year 1 of 4"
+  tab.click("Open that year")
+  expect on_desk(tab) == "The Year 1742"
+}
+
 test "a typed number opens its year, whatever spaces are around it" {
   (typed, title) = each(
     (" 1742 ", "The Year 1742"),

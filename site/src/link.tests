@@ -1,8 +1,8 @@
 import json
 import test_tabs { BrowserTab, css, open_blank_tab, open_tab, wait }
 import ./clerk {
-  choose, link_to, load, notices, on_desk, open_chooser, save_of, saved_year, sit_down, stamp, storage_of,
-  week_3_link, winning_link, work,
+  choose, link_to, load, notices, on_desk, open_chooser, save_of, saved_year, sit_down, stamp,
+  storage_of, week_3_link, winning_link, work,
 }
 import ./rules/playing { half_played, perfect_plan, play }
 import ./rules/transcript { write_stamps }
@@ -112,6 +112,7 @@ test "a link whose year or stamps can't be read gives a notice, and changes noth
     ("/?year=1742&stamps=", unreadable_stamps),
     ("/?year=1742&stamps=%C3%A9%C3%A9%C3%A9a", unreadable_stamps),
     (sound[..sound.size - 5], unreadable_stamps),
+    ("/?year=1742&stamps=hfGZpgZmN1762", unreadable_stamps),
     ("/?year=1742&stam", unreadable_stamps),
     (week_3_link.replace("&", "&amp;"), unreadable_stamps),
     (sound.replace("1742", "1800"), unreadable_stamps),
@@ -156,6 +157,14 @@ test "other extras in the address are ignored" {
   expect on_desk(tab) == "Year 3 of 4" and notices(tab).is_empty()
   tab.visit("{link_to(half_played())}&s")
   expect tab.is_visible("Week 3 of 7") and notices(tab).is_empty()
+}
+
+test "a link's words may come in any order, and among others" {
+  tab = open_tab(
+    each("/?stamps=hfGZpgZmN0081762&year=1742", "/?from=mail&year=1742&stamps=hfGZpgZmN0081762#top")
+  )
+  expect on_desk(tab) == "The Year 1742" and tab.is_visible("Week 3 of 7")
+  expect tab.texts(css(".in-town:has(.tag.expel) .name")) == ["Frost"] and notices(tab).is_empty()
 }
 
 // The two seasons in which a missing letter once left the check digits right.

@@ -15,6 +15,7 @@ import ./rules/years { Year }
 with test_tabs
 
 const unreadable_notice = "Your save couldn’t be read, so a new game has begun."
+const part_lost = "Part of your save couldn’t be read. The rest is as you left it."
 
 test "a save from the first release still loads" {
   // This is spelled out, since `save_of` would follow any change to the form.
@@ -132,7 +133,6 @@ test "a year's own key counts before the one that has every year" {
 }
 
 test "damage under one year's key costs only that year, and its text is kept" {
-  part_lost = "Part of your save couldn’t be read. The rest is as you left it."
   sound = `{"year":"wet","past":[[["sunshine","admit"]],[["mud","admit"]]],"current":[]}`
   (key, text, notice, wet_year) = each(
     (
@@ -158,6 +158,25 @@ test "damage under one year's key costs only that year, and its text is kept" {
   expect tab.texts(css(".year i")) == ["In week 3", "Not begun", wet_year, "Not begun"]
   expect notices(tab).is_empty() and tab.stored(:local, "career.unread") == "an earlier one"
   expect tab.stored(:local, "career.unread.2") == text
+}
+
+test "two years that are damaged in different ways each get a notice, and both texts are kept" {
+  wet = json.encode(book_of(:wet, [[(:sunshine, :admit)], [(:bees, :admit)]]))
+  early = json.encode(book_of(:early, [[(:snow, :admit)]])).replace("snow", "sleet")
+  tab = sit_down()
+  clerk.load(tab, play(:numbered(1742), [[], []]))
+  tab.store(:local, "career/wet", wet, is_heard: false)
+  tab.store(:local, "career/early", early, is_heard: false)
+  tab.reload()
+  expect notices(tab).sorted() == [part_lost, refusal_notice("The Wet Year reopens at week 2.")]
+  work(tab, [[]])
+  tab.reload()
+  expect notices(tab).is_empty() and on_desk(tab) == "The Year 1742"
+  clerk.open_chooser(tab)
+  expect tab.texts(css(".year i"))
+    == ["Not begun", "Not begun", "In week 2", "Not begun", "In week 4"]
+  expect tab.stored(:local, "career.unread") == early
+  expect tab.stored(:local, "career.unread.2") == wet
 }
 
 test "there's no notice for a sound save, or for none at all" {

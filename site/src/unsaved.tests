@@ -3,12 +3,13 @@ import json
 import random
 import test_tabs { BrowserTab, css, open_tab, wait }
 import ./clerk {
-  Screen, choose, expect_captions_in_view, link_to, load, notices, open_chooser, open_with,
+  Screen, choose, expect_captions_in_view, link_to, load, notices, on_desk, open_chooser, open_with,
   save_with_early_bees, saved_year, sit_down, stamp, week_3_link, work,
 }
 import ./rules/career { Career }
 import ./rules/playing { half_played, play }
 import ./rules/season { Season }
+import ./rules/travelers { Traveler }
 import ./rules/years { Year }
 
 with test_tabs
@@ -40,6 +41,28 @@ test "the almanac says that play isn't saved" {
   work(tab, List.filled(7, []))
   tab.click("Read the almanac")
   expect tab.is_visible("0 of 11 harvests gathered") and says_unsaved(tab)
+}
+
+test "unsaved play can be copied as a link, and is still unsaved" {
+  tab = with_no_room()
+  for who in [Traveler.sunshine, Traveler.mud] {
+    stamp(tab, who, "Delay")
+    work(tab, [[]])
+  }
+
+  tab.click("Copy with stamps")
+  expect tab.copied() is some(link) and link.ends_with("?year=1742&stamps=FZGZN0040929")
+  expect tab.is_visible("Week 3 of 7") and says_unsaved(tab)
+}
+
+test "starting over leaves nothing to save, though there's still no room" {
+  tab = with_no_room()
+  work(tab, [[:sunshine]])
+  expect says_unsaved(tab)
+  tab.click("Start over")
+  tab.click("Tear them up")
+  expect on_desk(tab) == "The Year 1742" and tab.is_visible("Week 1 of 7")
+  expect tab.is_disabled("Start over") and not says_unsaved(tab) and notices(tab).is_empty()
 }
 
 test "a season can be played while nothing can be saved" {

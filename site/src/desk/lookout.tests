@@ -56,6 +56,24 @@ test "no two names touch with seven in town, or with all twelve" {
   expect tab.count(css(".in-town")) == 12 and are_names_apart(tab)
 }
 
+// How many are in town, and how many rows they stand in.
+fn crowd_and_rows(tab: BrowserTab) -> (Int, Int) {
+  boxes = tab.bounding_boxes(css(".in-town .name"))
+  (boxes.size, Set.of(boxes.map(box => box.y.round().to_int())).size)
+}
+
+test "the town stands in two rows if its names are long, or if there are more than seven" {
+  tab = open_tab("/?year=1742")
+  tab.set_reduced_motion(true)
+  work(tab, [[:sunshine, :seedlings]])
+  expect crowd_and_rows(tab) == (7, 2)
+  work(tab, [[:mud], [:evenings, :wind], [:rain]])
+  expect tab.is_visible("Week 5 of 7") and crowd_and_rows(tab) == (7, 1)
+  tab.click("Back a week")
+  work(tab, [[:lambs]])
+  expect crowd_and_rows(tab) == (8, 2)
+}
+
 // Each name's box as it's drawn at full size, in the street's own units and with its outline. It's
 // made a fifth wider, since other devices have wider type.
 fn name_sizes() -> List<(F64, F64)> {

@@ -50,6 +50,15 @@ test "calling the next traveler goes round, and skips those who have gone" {
   expect tab.texts(css(".passport h2")) == ["Snow"]
 }
 
+test "opening the gate calls the first in the queue with a visa, or else someone who hasn't gone" {
+  tab = sit_down()
+  weeks: List<List<Traveler>> = [[:sunshine], [:mud], [:seedlings, :blossom], [:bees, :frost]]
+  for i, crossers in weeks {
+    work(tab, [crossers])
+    expect tab.texts(css(".passport h2")) == [["Mud", "Seedlings", "Bees", "Snow"][i]]
+  }
+}
+
 test "Mud says goodbye if he's delayed in his visa's last week, unless he's in town" {
   tab = sit_down()
   work(tab, [[], []])
