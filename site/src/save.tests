@@ -3,7 +3,7 @@ import random
 import test_tabs { BrowserTab, css }
 import ./clerk {
   choose, notices, on_desk, open_with, refusal_notice, save_of, save_with_early_bees, saved_year,
-  sit_down, stamp, work,
+  sit_down, stamp, storage_of, work,
 }
 import ./ledger { Part, part_at }
 import ./rules/playing { book_of, drawn_season, perfect_plan, play, reopened, tried_years }
@@ -243,48 +243,79 @@ fn damage(season: Season, reason: Refusal, edit rng: random.Rng) -> (StampBook, 
   (book, first)
 }
 
+// One year of a drawn save: what's written, what should be kept, and the notice's words for it.
+data Drawn { book: StampBook, kept: Season, news: Text? }
+
+fn draw_year(year: Year, seed: Int, reason: Refusal, edit rng: random.Rng) -> Drawn {
+  var season = drawn_season(year, seed)
+  if reason != :season_over { season.go_back(2 + rng.below(10)) }
+  (book, first) = damage(season, reason, edit rng)
+  number = first else return Drawn { book, kept: season, news: none }
+  news = if number > year.week_count() {
+    "{year.title()} keeps every week, and loses the stamps after week {number - 1}."
+  } else {
+    "{year.title()} reopens at week {number}."
+  }
+
+  Drawn { book, kept: reopened(season, number), news }
+}
+
+// These two store a drawn save, and give the texts in it that are damaged.
+fn store_under_one_key(
+  tab: BrowserTab,
+  drawn: [Drawn],
+  at: Int,
+  edit rng: random.Rng,
+) -> List<Text> {
+  var books = drawn.map(year => year.book)
+  desk_book = books.remove(at)
+  rng.shuffle(edit books)
+  text = save_of(desk_book, shelf: books)
+  tab.store(:local, "career", text)
+  if drawn.any(year => year.news is not none) { [text] } else { [] }
+}
+
+fn store_under_own_keys(tab: BrowserTab, drawn: [Drawn], at: Int) -> List<Text> {
+  for year in drawn {
+    tab.store(:local, "career/{year.book.year}", json.encode(year.book), is_heard: false)
+  }
+
+  tab.store(:local, "career/desk", drawn[at].book.year.name())
+  drawn.filter(year => year.news is not none).map(year => json.encode(year.book))
+}
+
 test "each year of a drawn save keeps just the weeks before its first refused stamp, and is named" {
   set_time_limit(120s)
-  reason = each(Refusal.all)
+  (reason, has_own_keys) = (each(Refusal.all), each(false, true))
   tab = sit_down()
   var years_cut = Set<Year>()
   for seed in 0..16 {
     var rng = random.new(seed)
-    var books = List<StampBook>()
-    var expected = List<Season>()
-    var news = List<Text>()
-    for year in tried_years {
-      var season = drawn_season(year, seed)
-      if reason != :season_over { season.go_back(2 + rng.below(10)) }
-      (book, first) = damage(season, reason, edit rng)
-      books.push(book)
-      expected.push(if first is some(number) { reopened(season, number) } else { season })
-      number = first else continue
-      years_cut.add(year)
-      news.push(
-        if number > year.week_count() {
-          "{year.title()} keeps every week, and loses the stamps after week {number - 1}."
-        } else {
-          "{year.title()} reopens at week {number}."
-        }
-      )
+    var drawn = tried_years.map(year => draw_year(year, seed, reason, edit rng))
+    at = seed % tried_years.size
+    damaged = if has_own_keys {
+      store_under_own_keys(tab, drawn, at)
+    } else {
+      store_under_one_key(tab, drawn, at, edit rng)
     }
 
-    at = seed % tried_years.size
-    desk_book = books.remove(at)
-    rng.shuffle(edit books)
-    text = save_of(desk_book, shelf: books)
-    tab.store(:local, "career", text)
     tab.reload()
     expect on_desk(tab) == if at < 4 { "Year {at + 1} of 4" } else { "The Year {tried_years[at]}" }
+
+    // Years that have keys of their own are named in the order of those keys.
+    if has_own_keys { drawn.sort_by(year => year.book.year.name()) }
+    news = drawn.filter_map(year => year.news)
     expect notices(tab) == if news.is_empty() { [] } else { [refusal_notice(news.join(" "))] }
 
     // Turning to another year saves them all.
     choose(tab, tried_years[(at + 1) % tried_years.size])
-    expect tried_years.map(year => saved_year(tab, year))
-      == expected.map(season => json.encode(season))
-    expect tab.stored_keys(:local).any(key => tab.stored(:local, key) == text)
-      == not news.is_empty()
+    for year in drawn {
+      expect saved_year(tab, year.book.year) == json.encode(year.kept)
+      if year.news is not none { years_cut.add(year.book.year) }
+    }
+
+    copies = storage_of(tab).filter((key, _) => key.starts_with("career.unread")).values()
+    expect copies.sorted() == damaged.sorted()
     for key in tab.stored_keys(:local) { tab.store(:local, key, none) }
   }
 
