@@ -1,7 +1,7 @@
 // Helpers that work the desk as a person would, for the page tests.
 import json { Json }
 import test_tabs { BrowserTab, css, open_tab, wait }
-import ./rules/career { Career }
+import ./rules/one_key_save { OneKeySave }
 import ./rules/playing { book_of, perfect_plan, play }
 import ./rules/season { Season }
 import ./rules/transcript { write_stamps }
@@ -51,7 +51,7 @@ pub fn storage_of(tab: BrowserTab) -> Map<Text, Text> {
 pub fn saved_year(tab: BrowserTab, year: Year) -> Text {
   if tab.stored(:local, "career/{year}") is some(text) { return text }
   whole = tab.stored(:local, "career") else return json.encode(Season(year))
-  json.encode(json.decode<Career>(whole).season_of(year))
+  json.encode(json.decode<OneKeySave>(whole).season_of(year))
 }
 
 pub fn call(tab: BrowserTab, who: Traveler) { tab.click(css(".index-tab[data-tip='{who.title}']")) }

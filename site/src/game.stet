@@ -15,7 +15,7 @@ var called = Traveler.sunshine
 var wants_almanac = false
 
 pub live career = save.career
-pub live season = @career.season
+pub live season = @career.season()
 pub live year = @season.year()
 pub live week = @season.current
 pub live rolls = @season.rolls()

@@ -1,26 +1,27 @@
-// What the browser's storage held when this tab last looked, and what could be read of it.
+// Reads the browser's storage into a career, and notes which of its texts are damaged.
 import json
-import ./rules/career { Career, CareerBook }
-import ./rules/season { Season, StampBook }
+import ./rules/career { Career }
+import ./rules/one_key_save { OneKeyBook, OneKeySave }
+import ./rules/season { StampBook }
 import ./rules/years { Year }
 
 // A browser has no lock on its storage, so each year has a key of its own, and two tabs that save
 // different years can't write over each other. Earlier versions of the page kept the whole career
 // under one key, which still counts for any year that has no key yet.
-pub type Part = whole | desk | year(Year)
+pub type Part = one_key | desk | year(Year)
 
 pub const key_prefix = "career"
 
 pub fn Part.key(self) -> Text {
   match self {
-    :whole => key_prefix
+    :one_key => key_prefix
     :desk => "{key_prefix}/desk"
     :year(year) => "{key_prefix}/{year}"
   }
 }
 
 pub fn part_at(key: Str) -> Part? {
-  if key == key_prefix { return :whole }
+  if key == key_prefix { return :one_key }
   name = try (try key.strip_prefix(key_prefix)).strip_prefix("/")
   if name == "desk" { :desk } else { :year(try Year.read(name)) }
 }
@@ -28,11 +29,10 @@ pub fn part_at(key: Str) -> Part? {
 pub type Damage = refused_stamps(cut_short: List<Year>) | unreadable
 
 pub type Ledger {
+  pub career: Career = Career(),
+  // What the storage held when this tab last looked.
   pub readonly texts: Map<Part, Text> = Map(),
   pub readonly damage: Map<Part, Damage> = Map(),
-  whole: Career = Career(),
-  desk: Year? = none,
-  seasons: Map<Year, Season> = Map(),
 }
 
 pub fn Ledger.new(texts: Map<Part, Text>) -> Ledger {
@@ -40,8 +40,6 @@ pub fn Ledger.new(texts: Map<Part, Text>) -> Ledger {
   ledger.take_in(texts)
   ledger
 }
-
-pub fn Ledger.career(self) -> Career { @whole.overlaid(@seasons.values(), @desk) }
 
 pub fn Ledger.has_read_anything(self) -> Bool {
   @texts.any((part, _) => @damage.get(part) is not some(:unreadable))
@@ -65,34 +63,34 @@ pub fn Ledger.take_in(edit self, texts: Map<Part, Text>) {
 fn Ledger.forget(edit self, part: Part) {
   _ = @damage.swap_remove(part)
   match part {
-    :whole => @whole = Career()
-    :desk => @desk = none
-    :year(year) => _ = @seasons.swap_remove(year)
+    :one_key => @career.one_key = OneKeySave()
+    :desk => @career.own_keys.desk = none
+    :year(year) => @career.own_keys.forget(year)
   }
 }
 
 fn Ledger.read(edit self, part: Part, text: Str) -> Damage? {
   match part {
-    :whole => {
-      if json.try_decode<Career>(text) is some(career) {
-        @whole = career
+    :one_key => {
+      if json.try_decode<OneKeySave>(text) is some(sound) {
+        @career.one_key = sound
         return none
       }
 
-      book = json.try_decode<CareerBook>(text) else return :unreadable
+      book = json.try_decode<OneKeyBook>(text) else return :unreadable
       (kept, cut_short) = book.rescue()
-      @whole = kept
+      @career.one_key = kept
       :refused_stamps(cut_short)
     }
     :desk => {
-      @desk = Year.read(text) else return :unreadable
+      @career.own_keys.desk = Year.read(text) else return :unreadable
       none
     }
     :year(year) => {
       book = json.try_decode<StampBook>(text) else return :unreadable
       if book.year != year { return :unreadable }
       (kept, is_whole) = book.replay()
-      @seasons[year] = kept
+      @career.own_keys.keep(kept)
       if is_whole { none } else { :refused_stamps([year]) }
     }
   }
@@ -101,8 +99,8 @@ fn Ledger.read(edit self, part: Part, text: Str) -> Damage? {
 // The text to put in a damaged part's place.
 pub fn Ledger.mended(self, part: Part) -> Text {
   match part {
-    :whole => json.encode(@whole)
-    :desk => @career().season.year().name()
-    :year(year) => json.encode(@career().season_of(year))
+    :one_key => json.encode(@career.one_key)
+    :desk => @career.saved_year().name()
+    :year(year) => json.encode(@career.saved_season_of(year))
   }
 }

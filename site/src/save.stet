@@ -5,7 +5,6 @@ import widgets/toasts
 import ./ledger { Ledger, Part, key_prefix, part_at }
 import ./rules/career { Change }
 import ./rules/season { Season }
-import ./rules/years { Year }
 
 live other_tabs = storage.watch(key_prefix, on.outside_change: catch_up())
 
@@ -14,28 +13,16 @@ var ledger = Ledger(stored_texts())
 // The damaged texts that a notice has told of.
 var told = Map<Part, Text>()
 
-// What this tab has done that the browser hasn't taken. While there's any, the desk stays on the
-// tab's own year.
-var unsaved_seasons = Map<Year, Season>()
-var unsaved_desk: Year? = none
-
-live saved = @ledger.career()
-pub live career = @saved.overlaid(@unsaved_seasons.values(), @unsaved_desk)
-pub live is_unsaved = @unsaved_desk is not none
+pub live career = @ledger.career
+pub live is_unsaved = @ledger.career.is_unsaved()
 
 task open_the_save { tell_of_damage(had_game: false) }
 
 // This takes a Change and not a closure, so that no caller can replace the whole career.
 pub fn change(wanted: Change) {
   catch_up()
-  var changed = copy @career
-  changed.apply(wanted)
-
-  // A change touches only the year that it leaves on the desk.
-  desk = changed.season.year()
-  @unsaved_seasons[desk] = changed.season
-  @unsaved_desk = desk
-  forget_what_is_saved()
+  @ledger.career.apply(wanted)
+  @ledger.career.forget_what_is_saved()
   write_out()
 
   // Only what's read back counts as saved.
@@ -46,21 +33,18 @@ pub fn change(wanted: Change) {
 pub fn catch_up() {
   texts = stored_texts()
   if texts == @ledger.texts { return }
-  (before, had_game) = (@saved, @ledger.has_read_anything())
+  had_game = @ledger.has_read_anything()
+  saved_before = @career.unsaved.seasons.keys().map(year => @career.saved_season_of(year))
   @ledger.take_in(texts)
   tell_of_damage(had_game: had_game)
-
-  // Unsaved play gives way, or it would later be written over what the other tab has played.
-  for year, own in copy @unsaved_seasons {
-    theirs = @saved.season_of(year)
-    is_news = not (theirs.is_same_as(before.season_of(year)) or theirs.is_same_as(own))
-    if is_news and theirs.is_begun() {
-      _ = @unsaved_seasons.swap_remove(year)
-      warn("Another tab has played {year.title()}, and that replaces what couldn’t be saved here.")
+  for before in saved_before {
+    if @ledger.career.give_way(before) {
+      title = before.year().title()
+      warn("Another tab has played {title}, and that replaces what couldn’t be saved here.")
     }
   }
 
-  forget_what_is_saved()
+  @ledger.career.forget_what_is_saved()
 }
 
 fn stored_texts() -> Map<Part, Text> {
@@ -73,20 +57,17 @@ fn stored_texts() -> Map<Part, Text> {
   texts
 }
 
-fn forget_what_is_saved() {
-  @unsaved_seasons.retain((year, season) => not season.is_same_as(@saved.season_of(year)))
-  if @unsaved_seasons.is_empty() and @unsaved_desk == @saved.season.year() { @unsaved_desk = none }
-}
-
 // Writes only the parts that are damaged or that this tab has changed, as far as there's room.
 fn write_out() {
   for part, _ in @ledger.damage {
     if not (set_aside(@ledger.texts[part]) and write(part, @ledger.mended(part))) { return }
   }
 
-  for year, season in @unsaved_seasons { _ = write(:year(year), json.encode(season)) }
+  for year, season in @career.unsaved.seasons { _ = write(:year(year), json.encode(season)) }
 
-  if @unsaved_desk is some(year) and year != @saved.season.year() { _ = write(:desk, year.name()) }
+  if @career.unsaved.desk is some(year) and year != @career.saved_year() {
+    _ = write(:desk, year.name())
+  }
 }
 
 fn write(part: Part, text: Str) -> Bool { Storage.set(:local, part.key(), text) }
@@ -108,7 +89,7 @@ fn tell_of_damage(had_game: Bool) {
   @told = Map.of(@ledger.damage.keys(), part => (part, @ledger.texts[part]))
   if news.any(damage => damage is :refused_stamps(_)) {
     cut_short = news.flat_map(damage => if damage is :refused_stamps(years) { years } else { [] })
-    reopenings = cut_short.map(year => "{reopening(@saved.season_of(year))} ").join("")
+    reopenings = cut_short.map(year => "{reopening(@career.saved_season_of(year))} ").join("")
     warn("Your save had stamps that the rules refuse. {reopenings}The rest is as you left it.")
   }
 

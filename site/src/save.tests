@@ -117,7 +117,7 @@ test "text that isn't a save begins a new game, and a notice says so" {
 }
 
 test "every part of a save has a key of its own, and is found by it" {
-  parts = [Part.whole, Part.desk] + years.all_years().map(year => Part.year(year))
+  parts = [Part.one_key, Part.desk] + years.all_years().map(year => Part.year(year))
   expect parts.all(part => part_at(part.key()) == part)
   expect ["career.unread", "career/", "careers", "career/2000"].all(key => part_at(key) is none)
 }

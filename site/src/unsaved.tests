@@ -121,7 +121,7 @@ const drawn_years = [Year.gentle, Year.numbered(1742)]
 
 // Takes a drawn step in the page, and the same one in a career that's never saved.
 fn take_step(tab: BrowserTab, edit career: Career, edit rng: random.Rng) {
-  shown = copy career.season
+  shown = career.season()
   match rng.below(6) {
     0 => {
       year = drawn_years[rng.below(drawn_years.size)]
@@ -146,7 +146,7 @@ fn take_step(tab: BrowserTab, edit career: Career, edit rng: random.Rng) {
 }
 
 fn is_stored(tab: BrowserTab, career: Career) -> Bool {
-  (tab.stored(:local, "career/desk") else "gentle") == career.season.year().name()
+  (tab.stored(:local, "career/desk") else "gentle") == career.year().name()
     and drawn_years.all(year => saved_year(tab, year) == json.encode(career.season_of(year)))
 }
 
