@@ -1,7 +1,8 @@
 // The page's state, and everything that the clerk can do to it.
 import widgets/dialog
 import widgets/toasts
-import ./rules/career { Move }
+import ./notices { warn }
+import ./rules/career { Change, Move }
 import ./rules/grades { Grade }
 import ./rules/season { Season }
 import ./rules/years { Year }
@@ -35,7 +36,7 @@ pub fn call_next() {
   @called = present.first_where(who => Int(who) > Int(@at_desk)) else present.first() else return
 }
 
-fn make(move: Move) { save.change(:play(@season, move)) }
+fn make(move: Move) { _ = save.change(:play(@season, move)) }
 
 pub fn stamp(choice: Stamp) { make(:stamp(@at_desk, choice)) }
 
@@ -62,6 +63,7 @@ pub fn close_almanac() { @wants_almanac = false }
 pub action go_back(number: Int) {
   skip if running
 
+  // The question is about the stamps on the screen, so it's asked before the tab catches up.
   if not @season.has_stamps_after(number) {
     make(:go_back(number))
     return
@@ -69,33 +71,28 @@ pub action go_back(number: Int) {
 
   var earlier = copy @season
   earlier.go_back(number)
-  _ = await ask_to_replace(earlier, "after week {number}")
+  _ = await ask_first("Tear up the stamps after week {number}?", :tear_up(@season, earlier))
 }
 
-pub fn turn_to(chosen: Year) { save.change(:turn_to(chosen)) }
+pub fn turn_to(chosen: Year) { _ = save.change(:turn_to(chosen)) }
 
 // Puts a season from a link on the desk, or opens its almanac if it's over.
 pub action bring(brought: Season) {
   skip if running
 
-  save.catch_up()
-  if not @career.season_of(brought.year()).has_stamps_to_lose(brought) {
-    save.change(:bring(brought))
-  } else if not await ask_to_replace(
-    brought,
-    "of {brought.year().title()}",
-    detail: "This browser has stamps of its own in that year, and the link’s would replace them.",
-  ) {
-    return
-  }
-
-  @wants_almanac = brought.is_over()
+  linked = brought.year()
+  is_brought = save.change(:bring(brought))
+    or await ask_first(
+      "Tear up the stamps of {linked.title()}?",
+      :tear_up(@career.season_of(linked), brought),
+      detail: "This browser has stamps of its own in that year, and the link’s would replace them.",
+    )
+  if is_brought { @wants_almanac = brought.is_over() }
 }
 
 // Turns to a numbered year that hasn't been begun, and says whether there was one.
 pub fn draw(grade: Grade) -> Bool {
-  save.catch_up()
-  left = @career.left_to_draw(grade)
+  left = save.latest().left_to_draw(grade)
   if left.is_empty() {
     toasts.show("There’s no other {grade.name} year left to begin.")
     return false
@@ -108,26 +105,20 @@ pub fn draw(grade: Grade) -> Bool {
 pub action start_over() {
   skip if running
 
-  _ = await ask_to_replace(Season(@year), "of {@year.title()}")
+  _ = await ask_first("Tear up the stamps of {@year.title()}?", :tear_up(@season, Season(@year)))
 }
 
-// Asks to tear up this tab's season of the replacement's year, and says whether that was done.
-fn ask_to_replace(replacement: Season, which: Str, detail: Str = "") -> Bool {
-  asked_about = @career.season_of(replacement.year())
+// Makes a change that tears up stamps if the clerk says yes, and says whether it was made.
+fn ask_first(question: Str, take change: Change, detail: Str = "") -> Bool {
   is_agreed = await dialog.confirm(
-    "Tear up the stamps {which}?",
+    question,
     detail: detail,
     accept: "Tear them up",
     decline: "Keep them",
     is_destructive: true,
   )
   if not is_agreed { return false }
-  save.catch_up()
-  if not @career.season_of(asked_about.year()).is_same_as(asked_about) {
-    save.warn("Nothing was torn up, since another tab has changed {asked_about.year().title()}.")
-    return false
-  }
-
-  save.change(:tear_up(asked_about, replacement))
-  true
+  if save.change(change) { return true }
+  warn("Nothing was torn up, since another tab has changed {change.year().title()}.")
+  false
 }

@@ -5,11 +5,11 @@ import router
 import widgets/dialog
 import widgets/toasts
 import ./game
+import ./notices { warn }
 import ./rules/annals { first_number, last_number }
 import ./rules/season { Season }
 import ./rules/transcript { query_with_stamps, read_stamps }
 import ./rules/years { read_numbered }
-import ./save { warn }
 
 // This is a port so that a test can be a browser that won't copy.
 pub port Copier {

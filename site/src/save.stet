@@ -1,9 +1,9 @@
 // Keeps the career in the browser, and rescues what it can of a save that's damaged.
 import json
 import storage
-import widgets/toasts
 import ./ledger { Ledger, Part, key_prefix, part_at }
-import ./rules/career { Change }
+import ./notices { warn }
+import ./rules/career { Career, Change }
 import ./rules/season { Season }
 
 live other_tabs = storage.watch(key_prefix, on.outside_change: catch_up())
@@ -18,19 +18,28 @@ pub live is_unsaved = @ledger.career.is_unsaved()
 
 task open_the_save { tell_of_damage(had_game: false) }
 
-// This takes a Change and not a closure, so that no caller can replace the whole career.
-pub fn change(wanted: Change) {
+// Changes the latest career, and saves it if there's room. Returns false, and writes nothing, if
+// the rules want a yes for that. It takes a Change and not a closure, so that no caller can replace
+// the whole career.
+pub fn change(wanted: Change) -> Bool {
   catch_up()
-  @ledger.career.apply(wanted)
+  if not @ledger.career.apply(wanted) { return false }
   @ledger.career.forget_what_is_saved()
   write_out()
 
   // Only what's read back counts as saved.
   catch_up()
+  true
+}
+
+// `career` is what this tab shows, and may be behind if the tab has been asleep. This never is.
+pub fn latest() -> Career {
+  catch_up()
+  @career
 }
 
 // Takes in whatever has been saved since this tab last looked, even while it was asleep.
-pub fn catch_up() {
+fn catch_up() {
   texts = stored_texts()
   if texts == @ledger.texts { return }
   had_game = @ledger.has_read_anything()
@@ -111,6 +120,3 @@ fn reopening(season: Season) -> Text {
     "{title} reopens at week {season.current.number}."
   }
 }
-
-// The notice stays until it's dismissed.
-pub fn warn(words: Str) { toasts.show(words, kind: :warning, duration: 0s) }

@@ -126,21 +126,21 @@ fn take_step(tab: BrowserTab, edit career: Career, edit rng: random.Rng) {
     0 => {
       year = drawn_years[rng.below(drawn_years.size)]
       choose(tab, year)
-      career.apply(:turn_to(year))
+      expect career.apply(:turn_to(year))
     }
     1 if shown.is_begun() => {
       tab.click("Start over")
       tab.click("Tear them up")
-      career.apply(:tear_up(shown, Season(shown.year())))
+      expect career.apply(:tear_up(shown, Season(shown.year())))
     }
     2 if not shown.is_over() => {
       stamp(tab, :frost, "Delay")
-      career.apply(:play(shown, :stamp(:frost, :delay)))
+      expect career.apply(:play(shown, :stamp(:frost, :delay)))
     }
     else => {
       tab.press("g")
       wait(2s)
-      career.apply(:play(shown, :open_gate))
+      expect career.apply(:play(shown, :open_gate))
     }
   }
 }

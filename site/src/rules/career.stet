@@ -27,6 +27,14 @@ pub type Change =
   | bring(Season)
   | tear_up(asked_about: Season, replacement: Season)
 
+// The year that a change is meant for.
+pub fn Change.year(self) -> Year {
+  match self {
+    :turn_to(year) => year
+    :play(season, _) | :bring(season) | :tear_up(_, season) => season.year()
+  }
+}
+
 pub fn Layer.keep(edit self, season: Season) { @seasons[season.year()] = season }
 
 pub fn Layer.forget(edit self, year: Year) { _ = @seasons.swap_remove(year) }
@@ -99,7 +107,15 @@ pub fn Career.left_to_draw(self, grade: Grade) -> List<Year> {
     .filter(year => year.grade() == grade and year != @year() and not @season_of(year).is_begun())
 }
 
-pub fn Career.apply(edit self, change: Change) {
+// Returns false if the change would tear up a season that the clerk hasn't agreed to lose.
+pub fn Career.apply(edit self, change: Change) -> Bool {
+  claim result or identical(self, old self)
+  claim result == match change {
+    :play(_, _) | :turn_to(_) => true
+    :bring(season) => not (old @season_of(season.year())).has_stamps_to_lose(season)
+    :tear_up(asked_about, season) => (old @season_of(season.year())).is_copy_of(asked_about)
+  }
+
   // Nothing that's done in one year changes another year's stamps.
   claim every year: Year {
     identical(@season_of(year), old @season_of(year)) or match change {
@@ -125,9 +141,11 @@ pub fn Career.apply(edit self, change: Change) {
   match change {
     :play(shown, move) => @play(shown, move)
     :turn_to(year) => @turn_to(year)
-    :bring(season) => @bring(season)
-    :tear_up(asked_about, replacement) => @tear_up(asked_about, replacement)
+    :bring(season) => return @bring(season)
+    :tear_up(asked_about, replacement) => return @tear_up(asked_about, replacement)
   }
+
+  true
 }
 
 // Makes a move that the clerk chose while looking at `shown`. A tab that has been asleep may show a
@@ -173,7 +191,7 @@ fn Career.turn_to(edit self, year: Year) {
 }
 
 // Puts a season from a link on the desk, unless this career's own would lose stamps by it.
-fn Career.bring(edit self, season: Season) {
+fn Career.bring(edit self, season: Season) -> Bool {
   spec own = old @season_of(season.year())
   claim if own.has_stamps_to_lose(season) {
     identical(self, old self)
@@ -184,12 +202,13 @@ fn Career.bring(edit self, season: Season) {
   // Every stamp that the year had is still there, in its week.
   claim @season_of(season.year()).has_every_stamp_of(own)
 
-  if @season_of(season.year()).has_stamps_to_lose(season) { return }
+  if @season_of(season.year()).has_stamps_to_lose(season) { return false }
   @put_on_desk(season)
+  true
 }
 
 // Puts a season on the desk in place of the one that the clerk has agreed to tear up.
-fn Career.tear_up(edit self, asked_about: Season, replacement: Season) {
+fn Career.tear_up(edit self, asked_about: Season, replacement: Season) -> Bool {
   // It goes ahead whatever has been played in other years, and whichever is on the desk.
   claim if (old @season_of(replacement.year())).is_copy_of(asked_about) {
     identical(@season(), replacement)
@@ -197,8 +216,9 @@ fn Career.tear_up(edit self, asked_about: Season, replacement: Season) {
     identical(self, old self)
   }
 
-  if not @season_of(replacement.year()).is_same_as(asked_about) { return }
+  if not @season_of(replacement.year()).is_same_as(asked_about) { return false }
   @put_on_desk(replacement)
+  true
 }
 
 fn Career.put_on_desk(edit self, season: Season) {

@@ -6,7 +6,7 @@ test "a stale copy on the shelf doesn't replace the year that's put aside" {
   played = play(:wet, [[:sunshine], [:mud]])
   var career = Career()
   career.one_key = OneKeySave { season: played, shelf: [Season(:wet)] }
-  career.apply(:turn_to(:gentle))
+  expect career.apply(:turn_to(:gentle))
   expect career.season_of(:wet) == played
 }
 
