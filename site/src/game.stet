@@ -105,7 +105,7 @@ pub fn draw(grade: Grade) -> Bool {
 pub action start_over() {
   skip if running
 
-  _ = await ask_first("Tear up the stamps of {@year.title()}?", :tear_up(@season, Season(@year)))
+  _ = await ask_first("Tear up the stamps of {@year.title()}?", :start_over(@season))
 }
 
 // Makes a change that tears up stamps if the clerk says yes, and says whether it was made.

@@ -8,7 +8,6 @@ import ./clerk {
 }
 import ./rules/career { Career }
 import ./rules/playing { half_played, play }
-import ./rules/season { Season }
 import ./rules/travelers { Traveler }
 import ./rules/years { Year }
 
@@ -131,7 +130,7 @@ fn take_step(tab: BrowserTab, edit career: Career, edit rng: random.Rng) {
     1 if shown.is_begun() => {
       tab.click("Start over")
       tab.click("Tear them up")
-      expect career.apply(:tear_up(shown, Season(shown.year())))
+      expect career.apply(:start_over(shown))
     }
     2 if not shown.is_over() => {
       stamp(tab, :frost, "Delay")

@@ -26,12 +26,13 @@ pub type Change =
   | turn_to(Year)
   | bring(Season)
   | tear_up(asked_about: Season, replacement: Season)
+  | start_over(asked_about: Season)
 
 // The year that a change is meant for.
 pub fn Change.year(self) -> Year {
   match self {
     :turn_to(year) => year
-    :play(season, _) | :bring(season) | :tear_up(_, season) => season.year()
+    :play(season, _) | :bring(season) | :tear_up(_, season) | :start_over(season) => season.year()
   }
 }
 
@@ -114,6 +115,7 @@ pub fn Career.apply(edit self, change: Change) -> Bool {
     :play(_, _) | :turn_to(_) => true
     :bring(season) => not (old @season_of(season.year())).has_stamps_to_lose(season)
     :tear_up(asked_about, season) => (old @season_of(season.year())).is_copy_of(asked_about)
+    :start_over(asked_about) => (old @season_of(asked_about.year())).is_copy_of(asked_about)
   }
 
   // Nothing that's done in one year changes another year's stamps.
@@ -121,7 +123,7 @@ pub fn Career.apply(edit self, change: Change) -> Bool {
     identical(@season_of(year), old @season_of(year)) or match change {
       :play(shown, _) => year == shown.year() and year == old @year()
       :turn_to(_) => false
-      :bring(season) | :tear_up(_, season) => year == season.year()
+      :bring(season) | :tear_up(_, season) | :start_over(season) => year == season.year()
     }
   }
 
@@ -131,11 +133,18 @@ pub fn Career.apply(edit self, change: Change) -> Bool {
   }
 
   // A yes tears up only the season that was asked about.
-  claim if change is :tear_up(asked_about, _) {
+  claim if change is :tear_up(asked_about, _) | :start_over(asked_about) {
     every year: Year {
       identical(@season_of(year), old @season_of(year))
         or (old @season_of(year)).is_copy_of(asked_about)
     }
+  }
+
+  // Starting over leaves its year on the desk, with no past week and no stamp.
+  claim if change is :start_over(asked_about) and result {
+    @year() == asked_about.year()
+      and @season().past.is_empty()
+      and @season().current.stamps.size == 0
   }
 
   match change {
@@ -143,6 +152,7 @@ pub fn Career.apply(edit self, change: Change) -> Bool {
     :turn_to(year) => @turn_to(year)
     :bring(season) => return @bring(season)
     :tear_up(asked_about, replacement) => return @tear_up(asked_about, replacement)
+    :start_over(asked_about) => return @tear_up(asked_about, Season(asked_about.year()))
   }
 
   true
