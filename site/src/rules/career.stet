@@ -177,6 +177,8 @@ fn Career.play(edit self, shown: Season, move: Move) {
   claim if move is :go_back(number) and shown.has_stamps_after(number) { identical(self, old self) }
 
   var season = @season()
+
+  // Another tab may have changed the order of the stamps, and that doesn't stop a move.
   if season != shown { return }
   match move {
     // The desk shows why a stamp would be refused, so a refusal needs no message.

@@ -1,9 +1,12 @@
-// A clerk's whole season: the weeks that are past, and the one that's on the desk.
+// A clerk's whole season: the weeks that are past, and the one that's on the desk. This file plays
+// it, comparisons.stet compares two, and stamp_book.stet saves and loads one.
 import json { Json }
 import ./meetings { is_ascending }
 import ./travelers { Place, Roll, Stamp, Traveler }
 import ./week { Week }
 import ./years { Year }
+
+part comparisons, stamp_book
 
 pub type Season { pub readonly past: List<Week>, pub readonly current: Week }
   claim @past.size <= @current.year.week_count()
@@ -150,41 +153,11 @@ pub fn Season.open_gate(edit self) {
   @past.push(replace(edit @current, next))
 }
 
+pub fn Season.has_any_stamp(self) -> Bool { (@past + [@current]).any(week => week.stamps.size > 0) }
+
 // Whether going back to this week would tear up any stamps.
 pub fn Season.has_stamps_after(self, number: Int) -> Bool {
   (@past + [@current]).any(week => week.number > number and week.stamps.size > 0)
-}
-
-// Whether putting another season in this one's place would tear up any stamps. One that only
-// carries on from here doesn't.
-pub fn Season.has_stamps_to_lose(self, other: Season) -> Bool {
-  claim result or other.has_every_stamp_of(self)
-  claim if not @is_begun() or identical(other, self) { not result }
-
-  @has_stamps_after(0) and not other.carries_on_from(self)
-}
-
-// Each of the other season's stamps is in this one too, in the same week.
-pub spec fn Season.has_every_stamp_of(self, other: Season) -> Bool {
-  weeks = @past + [@current]
-  every i, week in other.past + [other.current] {
-    week.stamps.size == 0 or (i < weeks.size and weeks[i].has_every_stamp_of(week))
-  }
-}
-
-fn Season.carries_on_from(self, earlier: Season) -> Bool {
-  claim if result { @has_every_stamp_of(earlier) }
-  claim if identical(self, earlier) { result }
-
-  reached = earlier.past.size
-  if @past.size < reached { return false }
-  for i, week in earlier.past {
-    if not (@past[i].carries_on_from(week) and @past[i].stamps.size == week.stamps.size) {
-      return false
-    }
-  }
-
-  (@past.get(reached) else @current).carries_on_from(earlier.current)
 }
 
 // Puts a past week back on the desk, with the stamps that it had.
@@ -226,135 +199,4 @@ pub proof fn gate_held(season: Season, number: Int) {
 // Whatever the clerk did, the almanac never has someone still standing at the gate.
 pub proof fn queue_ends_empty(season: Season, who: Traveler) {
   claim if season.past.size == season.year().week_count() { season.place(who) != :queue }
-}
-
-// A season is saved as its stamps alone. Loading plays them again, so a save can't break the rules.
-pub data StampBook is Json {
-  year: Year,
-  past: List<Map<Traveler, Stamp>>,
-  current: Map<Traveler, Stamp>,
-}
-
-pub Season is StandIn {
-  fn stand_in(self) -> StampBook {
-    StampBook { year: @year(), past: @past.map(week => week.stamps), current: @current.stamps }
-  }
-
-  fn from_stand_in(take book: StampBook) -> Season? {
-    (season, is_whole) = book.replay()
-    if is_whole { season } else { none }
-  }
-}
-
-// Plays the stamps again, and says whether they were all taken. If one is refused, the season stops
-// at that stamp's week, with no stamps in it.
-pub fn StampBook.replay(self) -> (Season, Bool) {
-  spec weeks = @past + [@current]
-  spec season = result.0
-  spec kept = season.past.size
-
-  claim season.year() == @year and kept <= @past.size
-  claim every i, week in season.past { week.stamps == weeks[i] }
-  claim every i, week in season.past { week.in_order() == weeks[i].entry_list() }
-
-  // A book that's called whole has lost no week of the season, and no stamp.
-  claim if result.1 {
-    kept == min(@past.size, @year.week_count())
-      and season.current.stamps == weeks[kept]
-      and season.current.in_order() == weeks[kept].entry_list()
-      and every later in kept + 1..weeks.size { weeks[later].size == 0 }
-  }
-
-  // Any other stops only at stamps that break a rule.
-  claim if not result.1 {
-    season.current.stamps.size == 0
-      and if season.is_over() {
-        any later in kept..weeks.size { weeks[later].size > 0 }
-      } else {
-        not season.current.allows(weeks[kept])
-      }
-  }
-
-  var played = Season(@year)
-  for done, stamps in @past {
-    invariant played.year() == @year and played.current.stamps.size == 0
-    invariant played.past.size == min(done, @year.week_count())
-
-    // Each week so far has been played as it was written, or is an empty one after the season's
-    // end.
-    invariant every i, week in played.past { week.stamps == @past[i] }
-    invariant every later in played.past.size..done { @past[later].size == 0 }
-
-    played.current = played.current.with_stamps(stamps) else return (played, false)
-    played.open_gate()
-  }
-
-  played.current = played.current.with_stamps(@current) else return (played, false)
-  (played, true)
-}
-
-// The same year at the same week, with everyone in the same place, and each week's stamps in the
-// same order.
-pub spec fn Season.is_copy_of(self, other: Season) -> Bool {
-  @year() == other.year()
-    and @past.size == other.past.size
-    and @current.is_copy_of(other.current)
-    and every i, week in @past { week.is_copy_of(other.past[i]) }
-}
-
-// Unlike `==`, this minds the order of the stamps.
-pub fn Season.is_same_as(self, other: Season) -> Bool {
-  claim result == @is_copy_of(other)
-
-  self == other
-    and @current.in_order() == other.current.in_order()
-    and @past.map(week => week.in_order()) == other.past.map(week => week.in_order())
-}
-
-// Whether this book has just the season's stamps, in their order.
-pub spec fn StampBook.records(self, season: Season) -> Bool {
-  @year == season.year()
-    and @past.size == season.past.size
-    and @current.entry_list() == season.current.stamps.entry_list()
-    and every i, stamps in @past { stamps.entry_list() == season.past[i].stamps.entry_list() }
-}
-
-// Playing a season's own stamps again gives that season.
-pub proof fn replay_is_exact(book: StampBook, original: Season) {
-  require book.records(original)
-  claim if book.replay() returns played { played.0.is_copy_of(original) }
-
-  if book.replay() returns played {
-    spec season = played.0
-    spec kept = season.past.size
-    prove every i in 0..book.past.size { book.past[i] == original.past[i].stamps }
-
-    week.same_entries(book.current, original.current.stamps)
-    prove every i in 0..kept { season.past[i].stamps == original.past[i].stamps }
-    prove every i in 0..=kept { week_at(season, i).before == week_at(original, i).before } by {
-      same_stamps_lead_to_same_places(season, original, i)
-    }
-
-    prove season.current.before == week_at(original, kept).before
-
-    // So the replay can't have stopped at a stamp that it refused.
-    week.allows_its_own(week_at(original, kept), season.current, (book.past + [book.current])[kept])
-    prove played.1
-  }
-}
-
-spec fn week_at(season: Season, position: Int) -> Week {
-  if 0 <= position < season.past.size { season.past[position] } else { season.current }
-}
-
-proof fn same_stamps_lead_to_same_places(a: Season, b: Season, count: Int) {
-  require a.year() == b.year() and 0 <= count <= a.past.size and count <= b.past.size
-  require every i in 0..count { a.past[i].stamps == b.past[i].stamps }
-  claim week_at(a, count).before == week_at(b, count).before
-
-  if count > 0 {
-    same_stamps_lead_to_same_places(a, b, count - 1)
-    prove every who: Traveler { a.past[count - 1].place(who) == b.past[count - 1].place(who) }
-    prove a.past[count - 1].after() == b.past[count - 1].after()
-  }
 }

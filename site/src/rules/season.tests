@@ -1,4 +1,4 @@
-import ./playing { muddle_through, play }
+import ./playing { play }
 import ./week { Refusal }
 
 test "Winter's followers begin in town, and Spring's in the queue" {
@@ -97,17 +97,4 @@ test "going back finds a week as it was left" {
   season.go_back(2)
   expect season.current.number == 2 and season.current.crossers() == [:mud]
   expect season.all_in(:town) == [:frost, :snow, :evenings, :sunshine]
-}
-
-test "a saved season reads back" (year: Year, weeks: List<List<(Traveler, Stamp)>>) {
-  season = muddle_through(year, weeks)
-  expect json.try_decode<Season>(json.encode(season)) == season
-}
-
-test "a save that was edited to overfill the gate is refused" {
-  saved = json.encode(play(:gentle, [[:sunshine, :mud]]))
-  two = saved.replace(`"current":[]`, `"current":[["frost","expel"],["snow","expel"]]`)
-  three = two.replace(`["snow","expel"]`, `["snow","expel"],["mud","expel"]`)
-  expect json.try_decode<Season>(two) is not none
-  expect json.try_decode<Season>(three) is none
 }

@@ -2,7 +2,7 @@
 // stands for opening the gate. After the letters come an N, their count in three digits, and four
 // check digits. Older links have no N and no count. Links that have been sent rely on all of this,
 // and on the order of the travelers, so none of it may change.
-import ./season { Season, StampBook }
+import ./season { Season, StampBook, is_copy_of_week }
 import ./travelers { Stamp, Traveler }
 import ./week { Week }
 import ./years { Year }
@@ -259,7 +259,7 @@ proof fn weeks_come_apart(past: [Week], rest: [u8]) {
 }
 
 proof fn copies_are_spelled_alike(a: [Week], b: [Week]) {
-  require a.size == b.size and every i, week in a { week.is_copy_of(b[i]) }
+  require a.size == b.size and every i, week in a { is_copy_of_week(week, b[i]) }
   claim spelled_past(a) == spelled_past(b)
 
   if a.size > 0 { copies_are_spelled_alike(a[..a.size - 1], b[..b.size - 1]) }

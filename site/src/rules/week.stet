@@ -69,18 +69,6 @@ pub fn Week.after(self) -> Roll { Roll { places: Traveler.all.map(who => @place(
 // The stamps in the order that they were given, which `==` on a Map takes no notice of.
 pub fn Week.in_order(self) -> List<MapEntry<Traveler, Stamp>> { @stamps.entry_list() }
 
-// Whether this week was given the same stamps in the same order, and perhaps more after them.
-pub fn Week.carries_on_from(self, earlier: Week) -> Bool {
-  claim if result { @has_every_stamp_of(earlier) }
-  claim if identical(self, earlier) { result }
-
-  @in_order().starts_with(earlier.in_order())
-}
-
-pub spec fn Week.has_every_stamp_of(self, other: Week) -> Bool {
-  every who, stamp in other.stamps { @stamps.get(who) == stamp }
-}
-
 pub fn Week.has_visa(self, who: Traveler) -> Bool {
   // A visa is good in its first week, in its last, and in each one between.
   claim result
@@ -297,10 +285,6 @@ proof fn same_stamps_need_same_room(roll: Roll, a: Map<Traveler, Stamp>, b: Map<
     who => needs_gate(roll.place(who), a.get(who)),
     who => needs_gate(roll.place(who), b.get(who)),
   )
-}
-
-pub spec fn Week.is_copy_of(self, other: Week) -> Bool {
-  self == other and @stamps.entry_list() == other.stamps.entry_list()
 }
 
 pub proof fn same_entries(a: Map<Traveler, Stamp>, b: Map<Traveler, Stamp>) {
