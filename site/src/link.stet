@@ -6,10 +6,9 @@ import widgets/dialog
 import widgets/toasts
 import ./game
 import ./notices { warn }
+import ./rules/address { query_for, query_with_stamps, read_link, stamps_word, year_word }
 import ./rules/annals { first_number, last_number }
 import ./rules/season { Season }
-import ./rules/transcript { query_with_stamps, read_stamps }
-import ./rules/years { read_numbered }
 
 // This is a port so that a test can be a browser that won't copy.
 pub port Copier {
@@ -25,36 +24,19 @@ pub BrowserCopier is Copier {
 }
 
 task follow_the_link {
-  (name, stamps) = (router.query("year"), router.query("stamps"))
-  is_broken = stamps is none and has_broken_stamps(router.url)
-  if name is none and stamps is none and not is_broken { return }
+  link = read_link(router.url, router.query(year_word), router.query(stamps_word)) else return
 
   // Left in the address, the link would bring its year back at every reload.
   router.replace("/")
-  year = read_numbered(name else "") else {
-    warn("That link’s year isn’t in the annals, which run from {first_number} to {last_number}.")
-    return
+  match link {
+    :to_year(year) => game.turn_to(year)
+    :with_stamps(season) => game.bring(season)
+    :no_such_year =>
+      warn("That link’s year isn’t in the annals, which run from {first_number} to {last_number}.")
+    :unreadable_stamps => warn(
+      "That link’s stamps couldn’t be read, so nothing has changed. It may have been cut short."
+    )
   }
-
-  if stamps is none and not is_broken {
-    game.turn_to(year)
-  } else if stamps is some(text) and read_stamps(year, text) is some(season) {
-    game.bring(season)
-  } else {
-    warn("That link’s stamps couldn’t be read, so nothing has changed. It may have been cut short.")
-  }
-}
-
-// Whether a year's link ends partway through the word "stamps", or has "&amp;" before that word.
-fn has_broken_stamps(address: Str) -> Bool {
-  query = address.cut('#').0.cut('?').1 else return false
-  var plain = query.replace("%3B", ";")
-  while plain.contains("&amp;") { plain = plain.replace("&amp;", "&") }
-
-  parts = plain.split('&').list()
-  last = parts[parts.size - 1]
-  parts.any(part => part.cut('=').0 == "stamps")
-    or (not last.is_empty() and "stamps".starts_with(last) and plain.contains("year="))
 }
 
 pub view CopyLinks(season: Season, is_small: Bool = false) {
@@ -74,7 +56,7 @@ pub view CopyLinks(season: Season, is_small: Bool = false) {
 
   <button
     class.small={is_small}
-    on.click={copy_it("year={year}", "A link to {year.title()} has been copied.")}
+    on.click={copy_it(query_for(year), "A link to {year.title()} has been copied.")}
   >
     <Icon name={icons.link}/>"Copy link"
   </button>

@@ -9,10 +9,23 @@ import ./years { Year }
 
 const gate_letter: u8 = 'Z'
 const count_letter: u8 = 'N'
-const digit_count = 4
 
-// The N, the count and the check digits.
-const ending_size = 8
+// The count mark is the N and its three digits.
+const mark_size = 4
+const check_size = 4
+
+// A week has at most one stamp for each traveler, and a past week has the gate's letter too.
+const most_stamps_in_a_week = Traveler.all.size
+const most_letters_in_a_week = most_stamps_in_a_week + 1
+
+// The longest season has this many past weeks, and one more on the desk.
+const most_weeks = 8
+
+const longest_text =
+  most_weeks * most_letters_in_a_week + most_stamps_in_a_week + mark_size + check_size
+
+// Links are copied in the counted form, and older ones are still read.
+type Form = counted | uncounted
 
 // The largest prime of four digits.
 const check_prime = 9973
@@ -63,21 +76,21 @@ spec fn spelled(season: Season) -> [u8] { spelled_past(season.past) + spelled_we
 
 fn week_letters(week: Week) -> List<u8> {
   claim result == spelled_week(week)
-  claim result.size <= 12
+  claim result.size <= most_stamps_in_a_week
 
-  // A week has at most one stamp for each of the twelve travelers.
   proof pigeonhole(week.stamps.keys(), who => who, Traveler.all)
   week.in_order().map(entry => letter_for(entry.key, entry.value))
 }
 
 fn season_letters(season: Season) -> List<u8> {
   claim result == spelled(season)
-  claim result.size <= 13 * season.past.size + 12
+  claim result.size <= most_letters_in_a_week * season.past.size + most_stamps_in_a_week
   claim every byte in result { is_stamp_letter(byte) or byte == gate_letter }
 
   var letters = List<u8>()
   for done, week in season.past {
-    invariant letters == spelled_past(season.past[..done]) and letters.size <= 13 * done
+    invariant letters == spelled_past(season.past[..done])
+    invariant letters.size <= most_letters_in_a_week * done
 
     letters += week_letters(week)
     letters.push(gate_letter)
@@ -89,19 +102,19 @@ fn season_letters(season: Season) -> List<u8> {
 // With a slip in a letter or in the year, the stamps would often still be allowed, and would bring
 // some other season.
 fn check_digits(year: Year, letters: [u8]) -> Text {
-  claim result.size == digit_count and every byte in result.bytes { '0' <= byte <= '9' }
+  claim result.size == check_size and every byte in result.bytes { '0' <= byte <= '9' }
 
   var check = 0
   for byte in concat([year.name(), letters]) { check = (check * 10 + byte) % check_prime }
 
-  check.zero_pad(digit_count)
+  check.zero_pad(check_size)
 }
 
 // Check digits miss a dropped letter now and then, but a count never does. The N keeps a link
 // that's damaged from passing for an older one.
 fn count_mark(count: Size) -> Text {
   require count < 1000
-  claim result.size == ending_size - digit_count and result[0] == count_letter
+  claim result.size == mark_size and result[0] == count_letter
   claim every i in 1..result.size { '0' <= result[i] <= '9' }
   claim count == 100 * (result[1] - '0') + 10 * (result[2] - '0') + (result[3] - '0')
 
@@ -113,33 +126,37 @@ fn count_mark(count: Size) -> Text {
   mark
 }
 
-pub fn write_stamps(season: Season) -> Text {
+pub fn write_stamps(season: Season, form: Form = :counted) -> Text {
+  spec mark = if form == :counted { count_mark(season_letters(season).size).bytes } else { [] }
   claim result.bytes
-    == spelled(season)
-      + count_mark(season_letters(season).size).bytes
-      + check_digits(season.year(), season_letters(season)).bytes
-  claim ending_size <= result.size <= 124 and result[result.size - 1].is_digit()
+    == spelled(season) + mark + check_digits(season.year(), season_letters(season)).bytes
+  claim ending_size(form) <= result.size <= longest_text and result[result.size - 1].is_digit()
   claim not result.bytes.has(' ')
-  claim has_true_count(result.bytes)
+  claim if form == :counted { has_true_count(result.bytes) } else { has_no_count(result.bytes) }
 
   letters = season_letters(season)
   (letters.utf8() else panic("they're all ASCII"))
-    + count_mark(letters.size)
+    + (if form == :counted { count_mark(letters.size) } else { "" })
     + check_digits(season.year(), letters)
 }
 
-// The stamps as older links have them.
-fn write_uncounted(season: Season) -> Text {
-  claim result.bytes == spelled(season) + check_digits(season.year(), season_letters(season)).bytes
-  claim has_no_count(result.bytes)
+// How many characters come after the letters.
+table ending_size(form: Form) -> Size {
+  :counted   => mark_size + check_size
+  :uncounted => check_size
+}
 
-  letters = season_letters(season)
-  (letters.utf8() else panic("they're all ASCII")) + check_digits(season.year(), letters)
+fn form_of(text: Str) -> Form {
+  if text.bytes.get(text.size - ending_size(:counted)) == count_letter {
+    :counted
+  } else {
+    :uncounted
+  }
 }
 
 // These two are the shapes that a link's stamps can have, for the proofs.
 spec fn has_true_count(text: [u8]) -> Bool {
-  mark = text.size - ending_size
+  mark = text.size - ending_size(:counted)
   mark >= 0
     and text[mark] == count_letter
     and (every i in mark + 1..text.size { '0' <= text[i] <= '9' })
@@ -147,33 +164,24 @@ spec fn has_true_count(text: [u8]) -> Bool {
 }
 
 spec fn has_no_count(text: [u8]) -> Bool {
-  every i in 0..text.size - digit_count { is_stamp_letter(text[i]) or text[i] == gate_letter }
-}
-
-// What follows the question mark in a link.
-pub fn query_with_stamps(season: Season) -> Text {
-  claim result.size <= 250
-  claim not result.bytes.has(' ') and result[result.size - 1].is_digit()
-
-  "year={season.year().name()}&stamps={write_stamps(season)}"
+  every i in 0..text.size - check_size { is_stamp_letter(text[i]) or text[i] == gate_letter }
 }
 
 // Gives the season that's written as this very text, and never a part of one.
 pub fn read_stamps(year: Year, text: Str) -> Season? {
   claim if result is some(season) {
-    season.year() == year and (write_stamps(season) == text or write_uncounted(season) == text)
+    season.year() == year and write_stamps(season, form: form_of(text)) == text
   }
 
   claim result is none or has_true_count(text.bytes) or has_no_count(text.bytes)
 
-  if text.size < digit_count { return none }
-  is_counted = text.size >= ending_size and text[text.size - ending_size] == count_letter
-  letters = text.bytes[..text.size - if is_counted { ending_size } else { digit_count }]
+  form = form_of(text)
+  if text.size < ending_size(form) { return none }
+  letters = text.bytes[..text.size - ending_size(form)]
   (season, _) = read_book(year, letters).replay()
 
   // This refuses a stray letter, a stamp that breaks a rule, and the wrong count or check digits.
-  written = if is_counted { write_stamps(season) } else { write_uncounted(season) }
-  if written == text { season } else { none }
+  if write_stamps(season, form: form) == text { season } else { none }
 }
 
 fn read_book(year: Year, letters: [u8]) -> StampBook {
@@ -217,15 +225,15 @@ spec fn is_read_from(stamps: Map<Traveler, Stamp>, letters: [u8]) -> Bool {
 
 // Every season can be read back, and comes with just the stamps that it had, in their order.
 // That holds for older links too.
-pub proof fn link_brings_what_was_copied(copied: Season, text: Str) {
-  require text == write_stamps(copied) or text == write_uncounted(copied)
+pub proof fn link_brings_what_was_copied(copied: Season, form: Form, text: Str) {
+  require text == write_stamps(copied, form: form)
   claim if read_stamps(copied.year(), text) returns brought {
     brought is some(found) and found.is_copy_of(copied)
   }
 
   if read_stamps(copied.year(), text) returns _ {
-    spec is_counted = text.size >= ending_size and text[text.size - ending_size] == count_letter
-    spec letters = text.bytes[..text.size - if is_counted { ending_size } else { digit_count }]
+    prove form_of(text) == form
+    spec letters = text.bytes[..text.size - ending_size(form)]
     prove letters == spelled(copied)
     weeks_come_apart(copied.past, spelled_week(copied.current))
     spec book = read_book(copied.year(), letters)

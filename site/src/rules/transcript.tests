@@ -3,8 +3,8 @@ import ./playing { all_delayed, drawn_season, half_played, muddle_through, play 
 
 // Two Maps are equal in any order, but a save's text has the stamps in the order they were given.
 fn reads_back(season: Season) -> Bool {
-  [write_stamps(season), write_uncounted(season)].all(
-    text => read_stamps(season.year(), text) is some(brought)
+  Form.all.all(
+    form => read_stamps(season.year(), write_stamps(season, form: form)) is some(brought)
       and json.encode(brought) == json.encode(season)
   )
 }
@@ -12,8 +12,8 @@ fn reads_back(season: Season) -> Bool {
 test "the letters and digits are those that links have been sent with" {
   expect write_stamps(half_played()) == "hfGZpgZmN0081762"
   expect write_stamps(play(:numbered(1066), [[], []])) == "ZZN0025105"
-  expect write_uncounted(half_played()) == "hfGZpgZm1762"
-  expect write_uncounted(play(:numbered(1066), [[], []])) == "ZZ5105"
+  expect write_stamps(half_played(), form: :uncounted) == "hfGZpgZm1762"
+  expect write_stamps(play(:numbered(1066), [[], []]), form: :uncounted) == "ZZ5105"
   expect Stamp.all.map(stamp => Traveler.all.map(who => letter_for(who, stamp)).utf8_lossy())
     == ["abcdefghijkl", "mnopqrstuvwx", "ABCDEFGHIJKL"]
   expect Traveler.all.map(who => who.name).join(" ")
@@ -38,7 +38,7 @@ test "a crowded season of every numbered year reads back" {
 test "stamps that are cut short at either end, or have one slip, are refused" {
   set_time_limit(120s)
   season = each(half_played(), drawn_season(:numbered(1800), 7))
-  (year, text) = (season.year(), each(write_stamps(season), write_uncounted(season)))
+  (year, text) = (season.year(), write_stamps(season, form: each(Form.all)))
   expect reads_back(season)
   for at in 0..text.size {
     (before, rest) = (text[..at], text[at + 1..])
@@ -68,7 +68,7 @@ test "stamps that break a rule are refused whole, though their check digits are 
 
 test "stamps can't be read in any year but their own" {
   season = play(:numbered(1066), [[], []])
-  text = each(write_stamps(season), write_uncounted(season))
+  text = write_stamps(season, form: each(Form.all))
   expect years.numbered_years().filter(year => read_stamps(year, text) is not none)
     == [:numbered(1066)]
 }
