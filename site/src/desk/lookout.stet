@@ -8,16 +8,34 @@ import ../rules/season { Season }
 import ../rules/travelers { Place, Traveler }
 import ../words/phrases
 
-// With more than this many in town, every other one takes a step back.
-const roomy_crowd = 7
+// Where someone's feet are. The picture is 1200 wide, and the gate is at 600.
+data Spot { x: Int, y: Int, scale: F64 }
+
+// Each place's people stand in a line, and `start` is the x of the one at its fixed end. They share
+// its `length` equally, but are never more than `widest_gap` apart.
+table Line | start: Int | length: Int | widest_gap: Int {
+  town     | 492        | 505         | 104
+  queue    | 712        | 520         | 92
+  hill     | 1180       | 190         | 30
+}
+
+// The y of the road, of the town's second row, and of the far hill.
+const road_y = 224
+const back_row_y = 178
+const hill_y = 88
+
+const usual_scale = 0.84
+const two_row_scale = 0.7
+const hill_scale = 0.36
+
+// More than this many in town would jostle in one row, however short their names.
+const most_in_one_row = 7
 
 // The room that a letter of a name needs in a single row, with some to spare for wide type.
 const letter_room = 8
 
 // Below this many pixels, the names would be too small to read.
 const narrowest_view = 860
-
-data Spot { x: Int, y: Int, scale: F64 }
 
 pub view Lookout() {
   // A phone shows part of the view, and the rest is a swipe away.
@@ -74,22 +92,39 @@ view Tag(words: Str) {
   <text y="-2">{words}</text>
 }
 
+// `crowd` is everyone who's in that place, and they stand in the order of Traveler.all.
 fn spot_for(who: Traveler, place: Place, crowd: [Traveler]) -> Spot {
   position = crowd.count(other => Int(other) < Int(who))
   match place {
-    :queue => Spot { x: 712 + position * min(92, 520 / max(crowd.size, 1)), y: 224, scale: 0.84 }
-    :gone => Spot { x: 1180 - position * min(30, 190 / max(crowd.size, 1)), y: 88, scale: 0.36 }
-    :town => {
-      gap = min(104, 505 / max(crowd.size, 1))
-      has_two_rows = crowd.size > roomy_crowd or not do_names_fit(crowd, gap)
-      is_behind = has_two_rows and position % 2 == 1
-      Spot {
-        x: 492 - (crowd.size - 1 - position) * gap,
-        y: if is_behind { 178 } else { 224 },
-        scale: if has_two_rows { 0.7 } else { 0.84 },
-      }
-    }
+    :town => spot_in_town(position, crowd)
+    :queue => spot_in_queue(position, crowd)
+    :gone => spot_on_hill(position, crowd)
   }
+}
+
+fn Line.gap(self, crowd: [Traveler]) -> Int { min(@widest_gap, @length / max(crowd.size, 1)) }
+
+// The first is nearest the gate, and the rest are to the right.
+fn spot_in_queue(position: Int, crowd: [Traveler]) -> Spot {
+  Spot { x: Line.queue.start + position * Line.queue.gap(crowd), y: road_y, scale: usual_scale }
+}
+
+// The first is at the picture's right edge, and the rest are to the left.
+fn spot_on_hill(position: Int, crowd: [Traveler]) -> Spot {
+  Spot { x: Line.hill.start - position * Line.hill.gap(crowd), y: hill_y, scale: hill_scale }
+}
+
+// The last is nearest the gate, and the rest are to the left. To make two rows, every other one
+// takes a step back.
+fn spot_in_town(position: Int, crowd: [Traveler]) -> Spot {
+  x = Line.town.start - (crowd.size - 1 - position) * Line.town.gap(crowd)
+  if fits_in_one_row(crowd) { return Spot { x, y: road_y, scale: usual_scale } }
+  Spot { x, y: if position % 2 == 1 { back_row_y } else { road_y }, scale: two_row_scale }
+}
+
+// The town needs a second row if it has too many people, or if their names are too long.
+fn fits_in_one_row(crowd: [Traveler]) -> Bool {
+  crowd.size <= most_in_one_row and do_names_fit(crowd, Line.town.gap(crowd))
 }
 
 // Whether neighbors who stand this far apart have room for half of each one's name between them.
