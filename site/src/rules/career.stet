@@ -43,7 +43,11 @@ pub fn Layer.forget(edit self, year: Year) { _ = @seasons.swap_remove(year) }
 pub fn Career.new() -> Career { Career {} }
 
 // The year that's on the desk.
-pub fn Career.year(self) -> Year { @unsaved.desk else @saved_year() }
+pub fn Career.year(self) -> Year {
+  claim result == (@unsaved.desk else @own_keys.desk else @one_key.season.year())
+
+  @unsaved.desk else @saved_year()
+}
 
 pub fn Career.saved_year(self) -> Year { @own_keys.desk else @one_key.season.year() }
 
